@@ -1,0 +1,75 @@
+// The charity's three lists, of villages, possible sites and roads, and how they're read from CSV.
+import csv
+
+pub type Money = Decimal(2)
+pub type Minutes = Decimal(2)
+
+pub type Cost = Money where it >= 0, "can't be negative"
+pub type TravelTime = Minutes where it >= 0, "can't be negative"
+pub type Population = Int where it >= 0, "can't be negative"
+pub type Name = Text where not it.is_empty(), "can't be blank"
+
+pub data Village { name: Name, population: Population }
+pub data Site { name: Name, cost: Cost, is_committed: Bool }
+
+// A road runs both ways. Each end is a village, a site, or else a junction.
+pub data Road { from: Name, to: Name, minutes: TravelTime }
+
+type Answer = yes | no
+data SiteRow { name: Name, cost: Cost, committed: Answer }
+
+Village is csv.Csv
+SiteRow is csv.Csv
+Road is csv.Csv
+
+// A mistake in one of the lists.
+pub data Invalid { message: Text }
+
+pub fn read_villages(text: Str) -> List<Village> {
+  villages = read_rows<Village>(text)
+  check_names(villages.map(village => village.name))
+  villages
+}
+
+pub fn read_sites(text: Str) -> List<Site> {
+  rows = read_rows<SiteRow>(text)
+  check_names(rows.map(row => row.name))
+  rows.map(row => Site { name: row.name, cost: row.cost, is_committed: row.committed is :yes })
+}
+
+pub fn read_roads(text: Str) -> List<Road> { read_rows<Road>(text) }
+
+fn read_rows<T: csv.Csv + Owned>(text: Str) -> List<T> {
+  var rows = List<T>()
+  {
+    var reader = csv.named_reader(text, ',')
+    reader.rename_columns(name => name.trim().lower_ascii())
+    for column in csv.column_names<T>() {
+      if not reader.names.has(column) { fail Invalid { message: "there's no {column} column" } }
+    }
+
+    while reader.next() {
+      rows.push(reader.decode<T>(csv.RecordOptions { trim_cells: true }))
+    }
+  } catch e {
+    fail match e {
+      Invalid(invalid) => invalid
+      csv.ParseError(error) => Invalid { message: "{error}" }
+      csv.RecordError(error) => Invalid { message: "{error}" }
+    }
+  }
+
+  rows
+}
+
+fn check_names(names: [Text]) {
+  if names.is_empty() {
+    fail Invalid { message: "there are no rows below the header" }
+  }
+
+  var seen = Set<Text>()
+  for name in names {
+    if seen.has(name) { fail Invalid { message: "\"{name}\" is listed twice" } }
+    seen.add(name)
+  }
+}

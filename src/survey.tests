@@ -1,0 +1,47 @@
+test "reads the lists as a spreadsheet saves them" {
+  expect read_villages("\u{feff}Population, Name ,notes\r\n120, Anse ,x\r\n0,\"Bel, Air\",\r\n")
+    == [Village { name: "Anse", population: 120 }, Village { name: "Bel, Air", population: 0 }]
+  expect read_sites("name,cost,committed\nPort,10.5,yes\nMill,0,no\n") == [
+    Site { name: "Port", cost: 10.5, is_committed: true },
+    Site { name: "Mill", cost: 0, is_committed: false },
+  ]
+  expect read_roads("from,to,minutes\nPort,Anse,7.25\n")
+    == [Road { from: "Port", to: "Anse", minutes: 7.25 }]
+  expect read_roads("from,to,minutes\n").is_empty()
+}
+
+fn complaint(attempt: fn() -> Int fails Invalid) -> Text {
+  _ = attempt() catch e { return e.message }
+  "accepted"
+}
+
+fn about_villages(rows: Str) -> Text {
+  complaint(() => read_villages("name,population\n{rows}").size)
+}
+
+fn about_sites(rows: Str) -> Text {
+  complaint(() => read_sites("name,cost,committed\n{rows}").size)
+}
+
+fn about_roads(rows: Str) -> Text { complaint(() => read_roads("from,to,minutes\n{rows}").size) }
+
+test "says what's wrong with a list" {
+  expect about_villages("A,-1") == "population: can't be negative, on line 2"
+  expect about_villages("A,1.5") == "population: must be a whole number, on line 2"
+  expect about_villages("A,1\n ,1") == "name: can't be blank, on line 3"
+  expect about_villages("A,1,2").starts_with("a row has a different number of cells")
+  expect about_sites("A,-1,no") == "cost: can't be negative, on line 2"
+  expect about_sites("A,,no").starts_with("cost: is empty")
+  expect about_sites("A,1,maybe").starts_with("committed: must be one of")
+  expect about_roads("A,B,-1") == "minutes: can't be negative, on line 2"
+  expect about_roads("A,B,1.234").contains("at most 2 decimal places")
+  expect about_villages("") == "there are no rows below the header"
+  expect about_villages("A,1\nB,2\nA ,3") == `"A" is listed twice`
+  expect about_sites("A,1,no\nA,1,yes") == `"A" is listed twice`
+}
+
+test "a misspelled column can't drop the commitments" {
+  expect read_sites("name,cost,commited\nPort,1,yes\n") fails Invalid {
+    message: "there's no committed column",
+  }
+}
