@@ -1,19 +1,23 @@
-// depots --villages FILE --sites FILE --roads FILE
+// depots --villages FILE --sites FILE --roads FILE --budget AMOUNT --limit MINUTES
 import cli
 import io
 import system
-import ./survey
+import ./baseline
+import ./survey { Cost, Survey, TravelTime }
 
 // Chooses relief depots that keep villages within reach when any one depot is lost.
 data Options {
   villages: cli.File,  // a CSV file with the columns name and population
   sites: cli.File,     // a CSV file with the columns name, cost and committed (yes or no)
   roads: cli.File,     // a CSV file with the columns from, to and minutes
+  budget: Cost,        // the most that the chosen sites may cost together
+  limit: TravelTime,   // the longest trip that counts as within reach
 }
 
-Options is cli.Cli
+Options is cli.Cli { budget as "--budget AMOUNT", limit as "--limit MINUTES" }
 
 table Cause   | exit_code: u8 {
+  old_module  | 1
   bad_input   | 2
   lost_output | 3
 }
@@ -30,12 +34,23 @@ fn read_list<T: Owned>(file: cli.File, parse: fn(Str) -> List<T> fails survey.In
   }
 }
 
-fn run(options: Options) {
+fn read_survey(options: Options) -> Survey {
   villages = read_list(options.villages, survey.read_villages)
   sites = read_list(options.sites, survey.read_sites)
   roads = read_list(options.roads, survey.read_roads)
+  Survey.new(villages, sites, roads, options.budget, options.limit) catch e {
+    fail Failure { cause: :bad_input, message: e.message }
+  }
+}
 
-  output = "{villages.size} villages, {sites.size} sites, {roads.size} roads\n"
+fn run(options: Options) {
+  input = read_survey(options)
+  start = baseline.compute(input) catch e {
+    fail Failure { cause: :old_module, message: "the old Python module failed: {e.reason}" }
+  }
+
+  names = start.old_depots.map(site => start.region.sites[site].name)
+  output = "Old plan: {names.join(", ")}\n"
   io.with_stdout(add => add(output)) catch e {
     fail Failure { cause: :lost_output, message: "the output is incomplete: {e}" }
   }

@@ -2,6 +2,7 @@
 import server/scenarios { CommandResult, run_command, write_file }
 
 const lists = "--villages villages.csv --sites sites.csv --roads roads.csv"
+const usual = "{lists} --budget 2 --limit 30"
 
 // One road: West - Anse - Middle - Baie - East. The middle site is 20 minutes from each village,
 // and each of the others is 5 minutes from one of them and 45 from the other.
@@ -18,17 +19,27 @@ fn refused(message: Str) -> CommandResult {
   CommandResult { exit_code: 2, stderr: "depots: {message}\n" }
 }
 
-test "reads the three lists" with scenarios {
+test "prints the old plan" with scenarios {
   with_coast_road(() => {
-    expect run_command(lists) == CommandResult { stdout: "2 villages, 3 sites, 4 roads\n" }
+    expect run_command(usual) == CommandResult { stdout: "Old plan: Middle, West\n" }
   })
 }
 
 test "names the file that's missing or wrong" with scenarios {
   with_coast_road(() => {
-    expect run_command(lists.replace("roads.csv", "x")) == refused("x: no such file or folder")
+    expect run_command(usual.replace("roads.csv", "x")) == refused("x: no such file or folder")
 
     write_file("sites.csv", "name,cost\nWest,1\n")
-    expect run_command(lists) == refused("sites.csv: there's no committed column")
+    expect run_command(usual) == refused("sites.csv: there's no committed column")
+  })
+}
+
+test "refuses a budget or a limit that can't be met" with scenarios {
+  with_coast_road(() => {
+    expect run_command("{lists} --budget -1 --limit 30").stderr.contains("can't be negative")
+    expect run_command("{lists} --budget 2 --limit -1").exit_code == 2
+
+    write_file("sites.csv", "name,cost,committed\nWest,3,yes\n")
+    expect run_command(usual) == refused("the committed sites cost 3.00, but the budget is 2.00")
   })
 }

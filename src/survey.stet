@@ -22,8 +22,53 @@ Village is csv.Csv
 SiteRow is csv.Csv
 Road is csv.Csv
 
-// A mistake in one of the lists.
+// A mistake in the input.
 pub data Invalid { message: Text }
+
+// The whole input, once its parts have been checked against each other.
+pub type Survey {
+  pub readonly villages: List<Village>,
+  pub readonly sites: List<Site>,
+  pub readonly roads: List<Road>,
+  pub readonly budget: Cost,
+  pub readonly limit: TravelTime,
+}
+
+pub fn Survey.new(
+  take villages: List<Village>,
+  take sites: List<Site>,
+  take roads: List<Road>,
+  budget: Cost,
+  limit: TravelTime,
+) -> Survey {
+  // These bound every sum that a plan needs, so nothing can overflow later.
+  people = total(villages.map(village => village.population), "populations")
+  _ = total(sites.map(site => site.cost.units), "costs")
+  road_time = total(roads.map(road => road.minutes.units), "road times")
+  if people.checked_mul(road_time) is none {
+    fail Invalid { message: "the populations and road times are too large to multiply" }
+  }
+
+  committed = sites.filter(site => site.is_committed).sum(site => site.cost)
+  if committed > budget {
+    fail Invalid { message: "the committed sites cost {committed}, but the budget is {budget}" }
+  }
+
+  Survey { villages, sites, roads, budget, limit }
+}
+
+fn total(amounts: [Int], what: Str) -> Int {
+  var sum = 0
+  for amount in amounts {
+    sum = sum.checked_add(amount)
+      else fail Invalid { message: "the {what} are too large to add up" }
+  }
+
+  sum
+}
+
+// A quickest route takes no road twice.
+pub fn Survey.longest_possible_trip(self) -> Minutes { @roads.sum(road => road.minutes) }
 
 pub fn read_villages(text: Str) -> List<Village> {
   villages = read_rows<Village>(text)

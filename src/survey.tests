@@ -45,3 +45,32 @@ test "a misspelled column can't drop the commitments" {
     message: "there's no committed column",
   }
 }
+
+fn about_survey(villages: Str, sites: Str, roads: Str) -> Text {
+  complaint(() => {
+    Survey.new(
+      read_villages("name,population\n{villages}"),
+      read_sites("name,cost,committed\n{sites}"),
+      read_roads("from,to,minutes\n{roads}"),
+      budget: 10,
+      limit: 30,
+    ).sites.size
+  })
+}
+
+test "the commitments have to fit the budget" {
+  expect about_survey("A,1", "S,4,yes\nT,6,yes\nU,99,no", "") == "accepted"
+  expect about_survey("A,1", "S,4,yes\nT,6.01,yes", "")
+    == "the committed sites cost 10.01, but the budget is 10.00"
+}
+
+test "numbers that would overflow are refused" {
+  huge = "90000000000000000"
+  expect about_survey("A,{huge}00\nB,{huge}00", "S,1,no", "")
+    == "the populations are too large to add up"
+  expect about_survey("A,1", "S,{huge},no\nT,{huge},no", "") == "the costs are too large to add up"
+  expect about_survey("A,1", "S,1,no", "A,S,{huge}\nA,S,{huge}")
+    == "the road times are too large to add up"
+  expect about_survey("A,2", "S,1,no", "A,S,{huge}")
+    == "the populations and road times are too large to multiply"
+}

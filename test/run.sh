@@ -21,8 +21,9 @@ expect_text() {
 printf 'name,population\nAnse,300\n' > villages.csv
 printf 'name,cost,committed\nWest,1,no\n' > sites.csv
 printf 'from,to,minutes\nWest,Anse,5\n' > roads.csv
-expect_exit 0 "$PROGRAM" --villages villages.csv --sites sites.csv --roads roads.csv
-expect_text out '1 villages'
+expect_exit 0 "$PROGRAM" --villages villages.csv --sites sites.csv --roads roads.csv \
+  --budget 1 --limit 30
+expect_text out 'Old plan: West'
 
 expect_exit 0 "$PROGRAM" --help
 expect_text out usage

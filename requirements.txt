@@ -1,0 +1,1 @@
+# files: legacy/depot_siting.py

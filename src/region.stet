@@ -1,0 +1,19 @@
+// Everything that a plan is made from and judged by. Sites and villages go by their positions.
+import ./survey { Cost, Money, Site, TravelTime, Village }
+
+pub data Region {
+  villages: List<Village>,
+  sites: List<Site>,
+  times: List<List<TravelTime?>>,  // times[site][village], or none if no road joins them
+  budget: Cost,
+  limit: TravelTime,
+} where times.size == sites.size and every row in times { row.size == villages.size }
+
+pub fn Region.cost(self, depots: [Size]) -> Money { depots.sum(site => @sites[site].cost) }
+
+// Whether these are different sites, which fit the budget and include the committed ones.
+pub fn Region.allows(self, depots: [Size]) -> Bool {
+  depots.all(site => site < @sites.size and depots.count(other => other == site) == 1)
+    and @cost(depots) <= @budget
+    and every site in 0..@sites.size { depots.has(site) or not @sites[site].is_committed }
+}
