@@ -1,0 +1,28 @@
+// Regions for tests.
+import random
+import ./region { Region }
+import ./survey { Minutes, Money, Site, TravelTime, Village }
+
+// A small region, with few different numbers so that ties and trips right at the limit are common.
+// It may have free sites, empty villages and missing roads. Its commitments fit its budget.
+pub fn random_region(seed: u32) -> Region {
+  var rng = random.new(seed)
+  villages =
+    List.filled_by(1 + rng.below(8), at => Village { name: "v{at}", population: rng.below(5) })
+  sites = List.filled_by(1 + rng.below(8), at => {
+    Site { name: "s{at}", cost: Money(rng.below(4)), is_committed: rng.below(6) == 0 }
+  })
+
+  var times = List<List<TravelTime?>>()
+  for _ in sites {
+    var row = List<TravelTime?>()
+    for _ in villages {
+      row.push(if rng.below(5) == 0 { none } else { Minutes(10 * rng.below(8)) })
+    }
+
+    times.push(row)
+  }
+
+  committed = sites.filter(site => site.is_committed).sum(site => site.cost)
+  Region { villages, sites, times, budget: committed + Money(rng.below(7)), limit: 30 }
+}
