@@ -12,7 +12,7 @@ fn sorted_trips(region: Region, depots: Set<Size>, village: Size) -> List<Trip> 
 }
 
 test "the tracked depots are the first two of a sorted list" (seed: u32, toggles: List<u8>) {
-  region = Frozen.of(samples.random_region(seed))
+  region = samples.random_region(seed)
   var plan = Plan.new(region, []), open = Set<Size>()
   for toggle in toggles {
     site = Int(toggle) % region.sites.size

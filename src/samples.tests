@@ -1,11 +1,11 @@
 // Regions for tests.
 import random
 import ./region { Region }
-import ./survey { Minutes, Money, Site, TravelTime, Village }
+import ./survey { Cost, Minutes, Population, Money, Site, TravelTime, Village }
 
 // A small region, with few different numbers so that ties and trips right at the limit are common.
 // It may have free sites, empty villages and missing roads. Its commitments fit its budget.
-pub fn random_region(seed: u32) -> Region {
+pub fn random_region(seed: u32) -> Frozen<Region> {
   var rng = random.new(seed)
   villages =
     List.filled_by(1 + rng.below(8), at => Village { name: "v{at}", population: rng.below(5) })
@@ -24,5 +24,23 @@ pub fn random_region(seed: u32) -> Region {
   }
 
   committed = sites.filter(site => site.is_committed).sum(site => site.cost)
-  Region { villages, sites, times, budget: committed + Money(rng.below(7)), limit: 30 }
+  budget = committed + Money(rng.below(7))
+  Frozen.of(Region { villages, sites, times, budget, limit: 30 })
+}
+
+// A region with a limit of 30 minutes, where each site costs 1 unless there are costs.
+pub fn region(
+  populations: List<Population>,
+  times: List<List<TravelTime?>>,
+  budget: Cost,
+  costs: List<Cost> = [],
+  committed: List<Int> = [],
+) -> Frozen<Region> {
+  villages =
+    List.filled_by(populations.size, at => Village { name: "v{at}", population: populations[at] })
+  sites = List.filled_by(times.size, at => {
+    Site { name: "s{at}", cost: costs.get(at) else 1, is_committed: committed.has(at) }
+  })
+
+  Frozen.of(Region { villages, sites, times, budget, limit: 30 })
 }

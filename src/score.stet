@@ -1,0 +1,49 @@
+// How good a plan is for the villages.
+import ./assignment { Assignment, is_within }
+import ./plan { Plan }
+import ./survey { Minutes, Population, TravelTime }
+
+// Lower is better. Scores compare field by field, so this order is the charity's priorities. The
+// first two fields, and those that begin with `no_`, count people.
+pub data Score {
+  exposed: Int = 0,  // have fewer than two depots within the limit, so one loss can strand them
+  out_of_reach: Int = 0,  // have no depot within the limit
+  no_primary: Int = 0,  // have no road to any depot
+  primary_time: Minutes = 0,  // everyone else's trips to their primary, added up
+  no_backup: Int = 0,  // have no road to a second depot
+  backup_time: Minutes = 0,  // everyone else's trips to their backup, added up
+}
+
+pub Score is Ordered
+
+pub fn Score.of_plan(plan: Plan) -> Score {
+  var total = Score {}
+  for at, village in plan.region.villages {
+    total =
+      total.plus(Score.of_village(village.population, plan.assignments[at], plan.region.limit))
+  }
+
+  total
+}
+
+pub fn Score.of_village(people: Population, assignment: Assignment, limit: TravelTime) -> Score {
+  Score {
+    exposed: if is_within(assignment.backup, limit) { 0 } else { people },
+    out_of_reach: if is_within(assignment.primary, limit) { 0 } else { people },
+    no_primary: if assignment.primary is none { people } else { 0 },
+    primary_time: if assignment.primary is some(trip) { trip.minutes * people } else { 0 },
+    no_backup: if assignment.backup is none { people } else { 0 },
+    backup_time: if assignment.backup is some(trip) { trip.minutes * people } else { 0 },
+  }
+}
+
+pub fn Score.plus(self, other: Score) -> Score {
+  Score {
+    exposed: @exposed + other.exposed,
+    out_of_reach: @out_of_reach + other.out_of_reach,
+    no_primary: @no_primary + other.no_primary,
+    primary_time: @primary_time + other.primary_time,
+    no_backup: @no_backup + other.no_backup,
+    backup_time: @backup_time + other.backup_time,
+  }
+}
