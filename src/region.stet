@@ -9,6 +9,10 @@ pub data Region {
   limit: TravelTime,
 } where times.size == sites.size and every row in times { row.size == villages.size }
 
+pub fn Region.reaches(self, site: Size, village: Size) -> Bool {
+  @times[site][village] is some(minutes) and minutes <= @limit
+}
+
 pub fn Region.cost(self, depots: [Size]) -> Money { depots.sum(site => @sites[site].cost) }
 
 // Whether these are different sites, which fit the budget and include the committed ones.

@@ -47,3 +47,14 @@ pub fn Score.plus(self, other: Score) -> Score {
     backup_time: @backup_time + other.backup_time,
   }
 }
+
+pub fn Score.minus(self, other: Score) -> Score {
+  Score {
+    exposed: @exposed - other.exposed,
+    out_of_reach: @out_of_reach - other.out_of_reach,
+    no_primary: @no_primary - other.no_primary,
+    primary_time: @primary_time - other.primary_time,
+    no_backup: @no_backup - other.no_backup,
+    backup_time: @backup_time - other.backup_time,
+  }
+}

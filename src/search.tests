@@ -1,0 +1,141 @@
+import random
+import ./region { Region }
+import ./samples
+import ./survey { TravelTime }
+
+fn improved(region: Frozen<Region>, old_depots: List<Size>) -> List<Size> {
+  improve(Plan.new(region, old_depots)).depots.sorted()
+}
+
+// The old plan takes site 0, which reaches both villages, and then site 1, in the larger village.
+// Site 2 is the only backup for both.
+const two_villages: List<List<TravelTime?>> = [[20, 20], [0, 60], [25, 25]]
+
+test "gives up a short trip to give everyone a backup" {
+  expect improved(samples.region([300, 100], two_villages, budget: 2), [0, 1]) == [0, 2]
+}
+
+test "keeps a committed site, however little it helps" {
+  region = samples.region([300, 100], two_villages, budget: 2, committed: [1])
+  expect improved(region, [1, 0]) == [0, 1]
+}
+
+test "doesn't exchange for a site that costs a cent too much" {
+  region = samples.region([300, 100], two_villages, budget: 2, costs: [1, 1, 1.01])
+  expect improved(region, [0, 1]) == [0, 1]
+}
+
+test "spends what the old plan left on a backup, but not on a third depot" {
+  expect improved(samples.region([5], [[10], [90], [80]], budget: 3), [0]) == [0, 2]
+}
+
+test "doesn't abandon a hamlet to give a town a backup, even if nobody lives there now" {
+  region = samples.region([9000, each(0, 1)], [[0, 90], [5, 90], [90, 30]], budget: 2)
+  expect improved(region, [0, 2]) == [0, 2]
+}
+
+test "closes a depot that nobody relies on" {
+  expect improved(samples.region([5], [[30], [20], [10]], budget: 3), [0, 1, 2]) == [1, 2]
+}
+
+test "opens nothing if nothing is affordable" {
+  expect improved(samples.region([5], [[10]], budget: 0.99), []).is_empty()
+}
+
+// A slow model, which works everything out from the table of times.
+
+fn model_times(region: Region, depots: [Size], village: Size) -> List<Int> {
+  depots.filter_map(depot => region.times[depot][village]?.units).sorted()
+}
+
+fn model_covers(region: Region, depots: [Size], village: Size) -> Bool {
+  model_times(region, depots, village).any(time => time <= region.limit.units)
+}
+
+fn model_cost(region: Region, depots: [Size]) -> Int {
+  depots.sum(depot => region.sites[depot].cost.units)
+}
+
+fn model_rank(region: Region, depots: [Size]) -> List<Int> {
+  var rank: List<Int> = [0, 0, 0, 0, 0, 0, model_cost(region, depots)]
+  for at, village in region.villages {
+    is_covered = model_covers(region, depots, at)
+    survives_any_loss = depots.all(lost => {
+      model_covers(region, depots.filter(depot => depot != lost), at)
+    })
+
+    if not (is_covered and survives_any_loss) { rank[0] += village.population }
+    if not is_covered { rank[1] += village.population }
+
+    times = model_times(region, depots, at)
+    if times.size >= 1 {
+      rank[3] += times[0] * village.population
+    } else {
+      rank[2] += village.population
+    }
+
+    if times.size >= 2 {
+      rank[5] += times[1] * village.population
+    } else {
+      rank[4] += village.population
+    }
+  }
+
+  rank
+}
+
+fn model_allows(region: Region, depots: [Size], old_depots: [Size]) -> Bool {
+  for at, site in region.sites {
+    if site.is_committed and not depots.has(at) { return false }
+  }
+
+  for at, _ in region.villages {
+    if model_covers(region, old_depots, at) and not model_covers(region, depots, at) {
+      return false
+    }
+  }
+
+  model_cost(region, depots) <= region.budget.units
+}
+
+fn every_set_of_sites(region: Region) -> List<List<Size>> {
+  var sets: List<List<Size>> = [[]]
+  for site in 0..region.sites.size { sets.append(sets.map(depots => depots + [Size(site)])) }
+  sets
+}
+
+fn is_one_move(from: [Size], to: [Size]) -> Bool {
+  from.count(site => not to.has(site)) <= 1 and to.count(site => not from.has(site)) <= 1
+}
+
+test "from any start, the result keeps the rules and no single move beats it" (seed: u32) {
+  region = samples.random_region(seed)
+  sets = every_set_of_sites(region)
+  var rng = random.new(seed)
+  old_depots = try rng.choice(sets.filter(depots => model_allows(region, depots, [])))
+
+  found = improved(region, old_depots)
+  expect sets.has(found) and model_allows(region, found, old_depots)
+  expect model_rank(region, found) <= model_rank(region, old_depots)
+  for other in sets {
+    if is_one_move(found, other) and model_allows(region, other, old_depots) {
+      expect model_rank(region, found) <= model_rank(region, other)
+    }
+  }
+}
+
+test "the quick score of an exchange is the score of the plan that it makes" (seed: u32) {
+  region = samples.random_region(seed)
+  var rng = random.new(seed)
+  current = Plan.new(region, try rng.choice(every_set_of_sites(region)))
+  for depot in current.depots {
+    rest = current.closing(depot)
+    moved = List
+      .filled_by(region.villages.size, at => Size(at))
+      .filter(at => current.assignments[at].relies_on(depot))
+    for opening in openings_for(current) {
+      expect exchange_score(opening, rest, current, moved)
+        == Score.of_plan(rest.opening(opening.site))
+    }
+  }
+}
