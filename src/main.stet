@@ -3,6 +3,9 @@ import cli
 import io
 import system
 import ./baseline
+import ./plan { Plan }
+import ./report
+import ./search
 import ./survey { Cost, Survey, TravelTime }
 
 // Chooses relief depots that keep villages within reach when any one depot is lost.
@@ -49,8 +52,8 @@ fn run(options: Options) {
     fail Failure { cause: :old_module, message: "the old Python module failed: {e.reason}" }
   }
 
-  names = start.old_depots.map(site => start.region.sites[site].name)
-  output = "Old plan: {names.join(", ")}\n"
+  old_plan = Plan.new(Frozen.of(start.region), start.old_depots)
+  output = report.compare(old_plan, search.improve(old_plan))
   io.with_stdout(add => add(output)) catch e {
     fail Failure { cause: :lost_output, message: "the output is incomplete: {e}" }
   }

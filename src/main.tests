@@ -1,5 +1,5 @@
 // These tests run the real main on a simulated machine.
-import server/scenarios { CommandResult, run_command, write_file }
+import server/scenarios { CommandResult, run_command, start_command, write_file }
 
 const lists = "--villages villages.csv --sites sites.csv --roads roads.csv"
 const usual = "{lists} --budget 2 --limit 30"
@@ -8,7 +8,7 @@ const usual = "{lists} --budget 2 --limit 30"
 // and each of the others is 5 minutes from one of them and 45 from the other.
 fn with_coast_road(scene: fn()) {
   files = [
-    ("villages.csv", "name,population\nAnse,300\nBaie,100\n"),
+    ("villages.csv", "name,population\nAnse,300\nBaie,200\n"),
     ("sites.csv", "name,cost,committed\nWest,1,no\nMiddle,1,no\nEast,1,no\n"),
     ("roads.csv", "from,to,minutes\nWest,Anse,5\nAnse,Middle,20\nMiddle,Baie,20\nBaie,East,5\n"),
   ]
@@ -19,9 +19,43 @@ fn refused(message: Str) -> CommandResult {
   CommandResult { exit_code: 2, stderr: "depots: {message}\n" }
 }
 
-test "prints the old plan" with scenarios {
+// The old plan takes Middle, which is best by itself, and then West. With a limit of 45, each end
+// can back up the other, so Middle is exchanged for East.
+test "compares the old plan with the new one" with scenarios {
+  expected = """
+    500 people in 2 villages, a budget of 2.00 and a limit of 45 minutes
+
+                                      Old plan   New plan
+    Depots                                   2          2
+    Cost                                  2.00       2.00
+    People within the limit                500        500
+      whichever depot is lost              500        500
+    Person-minutes to the primary     5,500.00   2,500.00
+      average minutes                    11.00       5.00
+      people left out, with no road          0          0
+    Person-minutes to the backup     15,000.00  22,500.00
+      average minutes                    30.00      45.00
+      people left out, with no road          0          0
+
+    Sites
+    Site    Cost  Old plan  New plan
+    West    1.00  open      open
+    Middle  1.00  open      -
+    East    1.00  -         open
+
+    Assignments under the old plan
+    Village  People  Primary  Minutes  Backup  Minutes  Within the limit
+    Anse        300  West        5.00  Middle    20.00  both
+    Baie        200  Middle     20.00  West      45.00  both
+
+    Assignments under the new plan
+    Village  People  Primary  Minutes  Backup  Minutes  Within the limit
+    Anse        300  West        5.00  East      45.00  both
+    Baie        200  East        5.00  West      45.00  both
+
+    """
   with_coast_road(() => {
-    expect run_command(usual) == CommandResult { stdout: "Old plan: Middle, West\n" }
+    expect run_command("{lists} --budget 2 --limit 45") == CommandResult { stdout: expected }
   })
 }
 
@@ -41,5 +75,13 @@ test "refuses a budget or a limit that can't be met" with scenarios {
 
     write_file("sites.csv", "name,cost,committed\nWest,3,yes\n")
     expect run_command(usual) == refused("the committed sites cost 3.00, but the budget is 2.00")
+  })
+}
+
+test "a reader that goes away ends the tool with 141" with scenarios {
+  with_coast_road(() => {
+    process = start_command(usual)
+    process.close_output()
+    expect process.wait_for_exit(1m) == 141
   })
 }

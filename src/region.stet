@@ -9,6 +9,8 @@ pub data Region {
   limit: TravelTime,
 } where times.size == sites.size and every row in times { row.size == villages.size }
 
+pub fn Region.population(self) -> Int { @villages.sum(village => village.population) }
+
 pub fn Region.reaches(self, site: Size, village: Size) -> Bool {
   @times[site][village] is some(minutes) and minutes <= @limit
 }

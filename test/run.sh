@@ -18,12 +18,17 @@ expect_text() {
   grep -qF -- "$2" "$1" || { echo "expected '$2' in $1, but got: $(cat "$1")"; exit 1; }
 }
 
-printf 'name,population\nAnse,300\n' > villages.csv
-printf 'name,cost,committed\nWest,1,no\n' > sites.csv
-printf 'from,to,minutes\nWest,Anse,5\n' > roads.csv
-expect_exit 0 "$PROGRAM" --villages villages.csv --sites sites.csv --roads roads.csv \
-  --budget 1 --limit 30
-expect_text out 'Old plan: West'
+example=$(dirname "$0")/../example
+plan_example() {
+  "$PROGRAM" --villages "$example/villages.csv" --sites "$example/sites.csv" \
+    --roads "$example/roads.csv" "$@"
+}
+
+expect_exit 0 plan_example --budget 10000 --limit 40
+diff "$example/report.txt" out
+
+expect_exit 2 plan_example --budget 3999.99 --limit 40
+expect_text err 'the committed sites cost 4000.00'
 
 expect_exit 0 "$PROGRAM" --help
 expect_text out usage
