@@ -4,8 +4,9 @@ import ./score { Score }
 import ./survey { Money }
 
 // Makes the best allowed move again and again, until none helps. A move opens a site, closes one,
-// or does both. It has to fit the budget, leave the committed sites open, and keep covering every
-// village that the old plan covers.
+// or does both, and when none of those helps, it may replace one depot with two sites. It has to
+// fit the budget, leave the committed sites open, and keep covering every village that the old plan
+// covers.
 pub fn improve(old_plan: Plan) -> Plan {
   var current = copy old_plan
   loop { current = best_move(current, old_plan) else return current }
@@ -28,13 +29,18 @@ fn Candidate.consider(edit self, take plan: Plan) {
 fn best_move(current: Plan, old_plan: Plan) -> Plan? {
   start = Candidate.new(current)
   openings = openings_for(current)
+  closable = current.depots.filter(depot => not current.region.sites[depot].is_committed)
 
   var best = copy start
-  try_openings(edit best, current, current, openings, old_plan)
-  for depot in current.depots {
-    if not current.region.sites[depot].is_committed {
-      try_openings(edit best, current.closing(depot), current, openings, old_plan)
-    }
+  try_exchanges(edit best, current, current, openings, old_plan)
+  for depot in closable {
+    try_exchanges(edit best, current.closing(depot), current, openings, old_plan)
+  }
+
+  if best.rank < start.rank { return best.plan }
+
+  for depot in closable {
+    try_split(edit best, current.closing(depot), current, openings, old_plan)
   }
 
   if best.rank < start.rank { best.plan } else { none }
@@ -55,28 +61,79 @@ fn openings_for(current: Plan) -> List<Opening> {
 }
 
 // Tries `rest`, which is the current plan less at most one depot, alone and with each closed site.
-fn try_openings(
+fn try_exchanges(
   edit best: Candidate,
   rest: Plan,
   current: Plan,
   openings: [Opening],
   old_plan: Plan,
 ) {
-  region = rest.region
-  villages = List.filled_by(region.villages.size, village => Size(village))
-  moved = villages.filter(village => rest.assignments[village] != current.assignments[village])
-  dropped = villages.filter(village => old_plan.covers(village) and not rest.covers(village))
+  dropped = dropped_villages(rest, old_plan)
   if dropped.is_empty() { best.consider(rest) }
 
-  rest_cost = rest.cost()
+  moved = moved_villages(rest, current)
   for opening in openings {
-    cost = rest_cost + region.sites[opening.site].cost
-    if cost > region.budget { continue }
-    if not dropped.all(village => region.reaches(opening.site, village)) { continue }
+    if not completes(rest, opening.site, dropped) { continue }
+
+    cost = rest.cost() + rest.region.sites[opening.site].cost
     if (exchange_score(opening, rest, current, moved), cost) < best.rank {
       best.consider(rest.opening(opening.site))
     }
   }
+}
+
+// Tries `rest` with two closed sites. Where costs differ, two cheap sites often beat a dear one,
+// though neither does alone. Trying every pair would be slow, so the first site is picked greedily.
+fn try_split(edit best: Candidate, rest: Plan, current: Plan, openings: [Opening], old_plan: Plan) {
+  first = first_of_pair(rest, current, openings, old_plan) else return
+  half = rest.opening(first)
+  dropped = dropped_villages(half, old_plan)
+  for opening in openings {
+    if opening.site != first and completes(half, opening.site, dropped) {
+      best.consider(half.opening(opening.site))
+    }
+  }
+}
+
+// Of the sites that leave money for another, returns the one that wins back the most dropped
+// villages, and then has the best score.
+fn first_of_pair(rest: Plan, current: Plan, openings: [Opening], old_plan: Plan) -> Size? {
+  region = rest.region
+  cheapest = try openings.map(opening => region.sites[opening.site].cost).min()
+  room = region.budget - rest.cost() - cheapest
+  dropped = dropped_villages(rest, old_plan)
+  moved = moved_villages(rest, current)
+
+  affordable = openings.filter(opening => region.sites[opening.site].cost <= room)
+  affordable.min_by(opening => {
+    still_dropped = dropped.count(village => not region.reaches(opening.site, village))
+    (still_dropped, exchange_score(opening, rest, current, moved))
+  })?.site
+}
+
+// Whether the plan can afford the site, and the site reaches all of the plan's dropped villages.
+fn completes(plan: Plan, site: Size, dropped: [Size]) -> Bool {
+  plan.cost() + plan.region.sites[site].cost <= plan.region.budget
+    and dropped.all(village => plan.region.reaches(site, village))
+}
+
+// The villages that the old plan covers and this one doesn't.
+fn dropped_villages(plan: Plan, old_plan: Plan) -> List<Size> {
+  villages_where(plan, village => old_plan.covers(village) and not plan.covers(village))
+}
+
+// The villages that relied on the depot that `rest` has closed.
+fn moved_villages(rest: Plan, current: Plan) -> List<Size> {
+  villages_where(rest, village => rest.assignments[village] != current.assignments[village])
+}
+
+fn villages_where(plan: Plan, is_wanted: fn(Size) -> Bool) -> List<Size> {
+  var villages = List<Size>()
+  for village in 0..plan.assignments.size {
+    if is_wanted(village) { villages.push(village) }
+  }
+
+  villages
 }
 
 // Works out the score of `rest` with the site open, without building that plan. It only differs

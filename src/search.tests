@@ -38,6 +38,12 @@ test "closes a depot that nobody relies on" {
   expect improved(samples.region([5], [[30], [20], [10]], budget: 3), [0, 1, 2]) == [1, 2]
 }
 
+test "replaces a dear depot with two cheap ones, though neither could replace it alone" {
+  times: List<List<TravelTime?>> = [[30, 30], [0, 90], [90, 0], [1, 90]]
+  expect improved(samples.region([5, 5], times, budget: 2, costs: [2, 1, 1, 1]), [0]) == [1, 2]
+  expect improved(samples.region([5, 5], times, budget: 2, costs: [2, 1, 1.01, 1]), [0]) == [0]
+}
+
 test "opens nothing if nothing is affordable" {
   expect improved(samples.region([5], [[10]], budget: 0.99), []).is_empty()
 }
@@ -130,9 +136,7 @@ test "the quick score of an exchange is the score of the plan that it makes" (se
   current = Plan.new(region, try rng.choice(every_set_of_sites(region)))
   for depot in current.depots {
     rest = current.closing(depot)
-    moved = List
-      .filled_by(region.villages.size, at => Size(at))
-      .filter(at => current.assignments[at].relies_on(depot))
+    moved = moved_villages(rest, current)
     for opening in openings_for(current) {
       expect exchange_score(opening, rest, current, moved)
         == Score.of_plan(rest.opening(opening.site))
