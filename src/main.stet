@@ -48,6 +48,10 @@ fn read_survey(options: Options) -> Survey {
 
 fn run(options: Options) {
   input = read_survey(options)
+  for place in input.places_without_roads() {
+    Log.line("depots: warning: no road leads to {place}")
+  }
+
   start = baseline.compute(input) catch e {
     fail Failure { cause: :old_module, message: "the old Python module failed: {e.reason}" }
   }

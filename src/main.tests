@@ -78,6 +78,17 @@ test "refuses a budget or a limit that can't be met" with scenarios {
   })
 }
 
+test "warns once about each place that's on no road, and still plans" with scenarios {
+  with_coast_road(() => {
+    write_file("villages.csv", "name,population\nAnse,300\nLa Baie,200\n")
+    write_file("sites.csv", "name,cost,committed\nLa Baie,1,no\nWest,1,no\nEst,1,no\n")
+    outcome = run_command(usual)
+    expect outcome.exit_code == 0 and outcome.stdout.contains("La Baie     200  La Baie     0.00")
+    expect outcome.stderr
+      == "depots: warning: no road leads to \"La Baie\"\ndepots: warning: no road leads to Est\n"
+  })
+}
+
 test "a reader that goes away ends the tool with 141" with scenarios {
   with_coast_road(() => {
     process = start_command(usual)

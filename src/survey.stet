@@ -70,6 +70,13 @@ fn total(amounts: [Int], what: Str) -> Int {
 // A quickest route takes no road twice.
 pub fn Survey.longest_possible_trip(self) -> Minutes { @roads.sum(road => road.minutes) }
 
+// The villages and sites that no road names. Each is either cut off or misspelled.
+pub fn Survey.places_without_roads(self) -> List<Text> {
+  on_roads = Set.of(@roads.map(road => road.from) + @roads.map(road => road.to))
+  places = Set.of(@villages.map(village => village.name) + @sites.map(site => site.name))
+  places.keys().filter(name => not on_roads.has(name))
+}
+
 pub fn read_villages(text: Str) -> List<Village> {
   villages = read_rows<Village>(text)
   check_names(villages.map(village => village.name))
