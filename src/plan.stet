@@ -1,5 +1,5 @@
 // A set of open depots, and each village's nearest two, kept up to date as depots open and close.
-import ./assignment { Assignment, is_within }
+import ./assignment { Assignment, Trip, is_within }
 import ./region { Region }
 import ./survey { Money }
 
@@ -8,15 +8,55 @@ pub type Plan {
   pub readonly depots: List<Size>,
   pub readonly assignments: List<Assignment>,  // one for each village
 }
+  claim @assignments.size == @region.villages.size
+  claim every depot in @depots { depot < @region.sites.size }
+  // A village's primary is its nearest open depot, and its backup is the next nearest.
+  claim every village, assignment in @assignments {
+    is_nearest_two(@region, @depots, village, assignment)
+  }
+
+pub spec fn is_nearest_two(
+  region: Region,
+  depots: [Size],
+  village: Int,
+  assignment: Assignment,
+) -> Bool {
+  is_real_trip(region, depots, village, assignment.primary)
+    and is_real_trip(region, depots, village, assignment.backup)
+    and every depot in depots {
+      if region.time(depot, village) is some(minutes) {
+        assignment.primary is some(primary)
+          and primary.minutes <= minutes
+          and (depot == primary.depot
+            or (assignment.backup is some(backup) and backup.minutes <= minutes))
+      }
+    }
+}
+
+// A trip goes to an open depot, and takes the time that the table gives.
+pub spec fn is_real_trip(region: Region, depots: [Size], village: Int, trip: Trip?) -> Bool {
+  if trip is some(made) {
+    depots.has(made.depot) and region.time(made.depot, village) == made.minutes
+  } else {
+    true
+  }
+}
 
 pub fn Plan.new(region: Frozen<Region>, depots: [Size]) -> Plan {
+  require depots.all(depot => depot < region.sites.size)
+  claim identical(result.region, region) and result.depots == depots
+
   assignments = List.filled_by(region.villages.size, village => assign(region, depots, village))
   Plan { region, depots, assignments }
 }
 
 fn assign(region: Region, depots: [Size], village: Size) -> Assignment {
+  claim is_nearest_two(region, depots, village, result)
+
   var nearest = Assignment.empty()
-  for depot in depots {
+  for at, depot in depots {
+    invariant is_nearest_two(region, depots[..at], village, nearest)
+
     nearest = nearest.offered(depot, region.times[depot][village])
   }
 
@@ -24,6 +64,8 @@ fn assign(region: Region, depots: [Size], village: Size) -> Assignment {
 }
 
 pub fn Plan.opening(self, site: Size) -> Plan {
+  claim identical(result.region, @region) and result.depots == @depots + [site]
+
   times = @region.times[site]
   assignments =
     List.filled_by(times.size, village => @assignments[village].offered(site, times[village]))
@@ -32,6 +74,9 @@ pub fn Plan.opening(self, site: Size) -> Plan {
 
 // Only the villages that relied on the depot have to look through the others again.
 pub fn Plan.closing(self, depot: Size) -> Plan {
+  claim identical(result.region, @region)
+  claim result.depots == @depots.filter(other => other != depot)
+
   depots = @depots.filter(other => other != depot)
   assignments = List.filled_by(@assignments.size, village => {
     held = @assignments[village]
@@ -44,5 +89,7 @@ pub fn Plan.closing(self, depot: Size) -> Plan {
 pub fn Plan.cost(self) -> Money { @region.cost(@depots) }
 
 pub fn Plan.covers(self, village: Size) -> Bool {
+  claim result == @region.covers(@depots, village)
+
   is_within(@assignments[village].primary, @region.limit)
 }

@@ -9,6 +9,19 @@ pub data Region {
   limit: TravelTime,
 } where times.size == sites.size and every row in times { row.size == villages.size }
 
+pub spec fn Region.time(self, site: Int, village: Int) -> TravelTime? {
+  if 0 <= site < @sites.size and 0 <= village < @villages.size {
+    @times[site][village]
+  } else {
+    none
+  }
+}
+
+// Whether one of the depots is within the limit of the village.
+pub spec fn Region.covers(self, depots: [Size], village: Int) -> Bool {
+  any depot in depots { @time(depot, village) is some(minutes) and minutes <= @limit }
+}
+
 pub fn Region.population(self) -> Int { @villages.sum(village => village.population) }
 
 pub fn Region.reaches(self, site: Size, village: Size) -> Bool {
