@@ -3,11 +3,20 @@ import ./old_module { Answer, OldModule, Question }
 import ./region { Region }
 import ./survey { Minutes, Survey, TravelTime }
 
-pub data Baseline { region: Region, old_depots: List<Size> }
+pub type Baseline { pub readonly region: Region, pub readonly old_depots: List<Size> }
+  // These hold whatever Python returns.
+  claim @region.fits_budget(@old_depots) and @region.keeps_commitments(@old_depots)
 
 pub data OldModuleFailed { reason: Text }
 
 pub fn compute(survey: Survey) -> Baseline {
+  claim if succeeds {
+    result.region.villages == survey.villages
+      and result.region.sites == survey.sites
+      and result.region.budget == survey.budget
+      and result.region.limit == survey.limit
+  }
+
   answer = OldModule.plan(question_for(survey)) catch e {
     fail OldModuleFailed { reason: e.message }
   }

@@ -22,16 +22,42 @@ pub spec fn Region.covers(self, depots: [Size], village: Int) -> Bool {
   any depot in depots { @time(depot, village) is some(minutes) and minutes <= @limit }
 }
 
+pub spec fn Region.price(self, site: Int) -> Int {
+  if 0 <= site < @sites.size { @sites[site].cost.units } else { 0 }
+}
+
+pub spec fn Region.fits_budget(self, depots: [Size]) -> Bool {
+  depots.sum(site => @price(site)) <= @budget.units
+}
+
+pub spec fn Region.keeps_commitments(self, depots: [Size]) -> Bool {
+  every at, site in @sites {
+    if site.is_committed { depots.has(at) }
+  }
+}
+
+pub spec fn Region.keeps_coverage(self, depots: [Size], old_depots: [Size]) -> Bool {
+  every village in 0..@villages.size {
+    if @covers(old_depots, village) { @covers(depots, village) }
+  }
+}
+
 pub fn Region.population(self) -> Int { @villages.sum(village => village.population) }
 
 pub fn Region.reaches(self, site: Size, village: Size) -> Bool {
   @times[site][village] is some(minutes) and minutes <= @limit
 }
 
-pub fn Region.cost(self, depots: [Size]) -> Money { depots.sum(site => @sites[site].cost) }
+pub fn Region.cost(self, depots: [Size]) -> Money {
+  claim result.units == depots.sum(site => @price(site))
+
+  depots.sum(site => @sites[site].cost)
+}
 
 // Whether these are different sites, which fit the budget and include the committed ones.
 pub fn Region.allows(self, depots: [Size]) -> Bool {
+  claim if result { @fits_budget(depots) and @keeps_commitments(depots) }
+
   depots.all(site => site < @sites.size and depots.count(other => other == site) == 1)
     and @cost(depots) <= @budget
     and every site in 0..@sites.size { depots.has(site) or not @sites[site].is_committed }

@@ -8,8 +8,28 @@ import ./survey { Money }
 // fit the budget, leave the committed sites open, and keep covering every village that the old plan
 // covers.
 pub fn improve(old_plan: Plan) -> Plan {
+  proved require old_plan.region.fits_budget(old_plan.depots)
+  proved require old_plan.region.keeps_commitments(old_plan.depots)
+  claim is_allowed(result, old_plan)
+
   var current = copy old_plan
-  loop { current = best_move(current, old_plan) else return current }
+  loop {
+    invariant is_allowed(current, old_plan)
+
+    current = best_move(current, old_plan) else return current
+  }
+}
+
+// The spec's three rules for the chosen sites.
+pub spec fn is_allowed(plan: Plan, old_plan: Plan) -> Bool {
+  is_partial(plan, old_plan)
+    and plan.region.fits_budget(plan.depots)
+    and plan.region.keeps_coverage(plan.depots, old_plan.depots)
+}
+
+// What holds even halfway through a move.
+pub spec fn is_partial(plan: Plan, old_plan: Plan) -> Bool {
+  identical(plan.region, old_plan.region) and plan.region.keeps_commitments(plan.depots)
 }
 
 // A plan with what ranks it. Of two that serve the villages equally well, the cheaper is better.
@@ -27,6 +47,9 @@ fn Candidate.consider(edit self, take plan: Plan) {
 
 // Returns the best plan that's one move away, or none if that's no better than the current one.
 fn best_move(current: Plan, old_plan: Plan) -> Plan? {
+  proved require is_allowed(current, old_plan)
+  claim if result is some(next) { is_allowed(next, old_plan) }
+
   start = Candidate.new(current)
   openings = openings_for(current)
   closable = current.depots.filter(depot => not current.region.sites[depot].is_committed)
@@ -34,12 +57,16 @@ fn best_move(current: Plan, old_plan: Plan) -> Plan? {
   var best = copy start
   try_exchanges(edit best, current, current, openings, old_plan)
   for depot in closable {
+    invariant is_allowed(best.plan, old_plan)
+
     try_exchanges(edit best, current.closing(depot), current, openings, old_plan)
   }
 
   if best.rank < start.rank { return best.plan }
 
   for depot in closable {
+    invariant is_allowed(best.plan, old_plan)
+
     try_split(edit best, current.closing(depot), current, openings, old_plan)
   }
 
@@ -68,11 +95,17 @@ fn try_exchanges(
   openings: [Opening],
   old_plan: Plan,
 ) {
+  proved require is_allowed(best.plan, old_plan)
+  proved require is_partial(rest, old_plan) and rest.region.fits_budget(rest.depots)
+  claim is_allowed(best.plan, old_plan)
+
   dropped = dropped_villages(rest, old_plan)
   if dropped.is_empty() { best.consider(rest) }
 
   moved = moved_villages(rest, current)
   for opening in openings {
+    invariant is_allowed(best.plan, old_plan)
+
     if not completes(rest, opening.site, dropped) { continue }
 
     cost = rest.cost() + rest.region.sites[opening.site].cost
@@ -85,10 +118,16 @@ fn try_exchanges(
 // Tries `rest` with two closed sites. Where costs differ, two cheap sites often beat a dear one,
 // though neither does alone. Trying every pair would be slow, so the first site is picked greedily.
 fn try_split(edit best: Candidate, rest: Plan, current: Plan, openings: [Opening], old_plan: Plan) {
+  proved require is_allowed(best.plan, old_plan) and is_partial(rest, old_plan)
+  claim is_allowed(best.plan, old_plan)
+
   first = first_of_pair(rest, current, openings, old_plan) else return
   half = rest.opening(first)
+  prove is_partial(half, old_plan)
   dropped = dropped_villages(half, old_plan)
   for opening in openings {
+    invariant is_allowed(best.plan, old_plan)
+
     if opening.site != first and completes(half, opening.site, dropped) {
       best.consider(half.opening(opening.site))
     }
@@ -98,6 +137,8 @@ fn try_split(edit best: Candidate, rest: Plan, current: Plan, openings: [Opening
 // Of the sites that leave money for another, returns the one that wins back the most dropped
 // villages, and then has the best score.
 fn first_of_pair(rest: Plan, current: Plan, openings: [Opening], old_plan: Plan) -> Size? {
+  proved require identical(rest.region, old_plan.region)
+
   region = rest.region
   cheapest = try openings.map(opening => region.sites[opening.site].cost).min()
   room = region.budget - rest.cost() - cheapest
@@ -113,12 +154,24 @@ fn first_of_pair(rest: Plan, current: Plan, openings: [Opening], old_plan: Plan)
 
 // Whether the plan can afford the site, and the site reaches all of the plan's dropped villages.
 fn completes(plan: Plan, site: Size, dropped: [Size]) -> Bool {
+  claim if result { plan.region.fits_budget(plan.depots + [site]) }
+  claim if result {
+    every village in dropped { plan.region.covers(plan.depots + [site], village) }
+  }
+
   plan.cost() + plan.region.sites[site].cost <= plan.region.budget
     and dropped.all(village => plan.region.reaches(site, village))
 }
 
 // The villages that the old plan covers and this one doesn't.
 fn dropped_villages(plan: Plan, old_plan: Plan) -> List<Size> {
+  proved require identical(plan.region, old_plan.region)
+  claim every village in 0..plan.region.villages.size {
+    if plan.region.covers(old_plan.depots, village) {
+      plan.region.covers(plan.depots, village) or result.has(village)
+    }
+  }
+
   villages_where(plan, village => old_plan.covers(village) and not plan.covers(village))
 }
 
