@@ -47,6 +47,14 @@ fn read_survey(options: Options) -> Survey {
 }
 
 fn run(options: Options) {
+  // The plans that are reported are ones that keep the rules.
+  claim before report.compare(first, second) {
+    first.region.fits_budget(first.depots)
+      and first.region.keeps_commitments(first.depots)
+      and search.is_allowed(second, first)
+      and second.people_exposed() <= first.people_exposed()
+  }
+
   input = read_survey(options)
   for place in input.places_without_roads() {
     Log.line("depots: warning: no road leads to {place}")

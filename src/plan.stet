@@ -42,6 +42,10 @@ pub spec fn is_real_trip(region: Region, depots: [Size], village: Int, trip: Tri
   }
 }
 
+pub spec fn Plan.people_exposed(self) -> Int {
+  @region.people_exposed(@depots, @region.villages.size)
+}
+
 pub fn Plan.new(region: Frozen<Region>, depots: [Size]) -> Plan {
   require depots.all(depot => depot < region.sites.size)
   claim identical(result.region, region) and result.depots == depots

@@ -22,6 +22,23 @@ pub spec fn Region.covers(self, depots: [Size], village: Int) -> Bool {
   any depot in depots { @time(depot, village) is some(minutes) and minutes <= @limit }
 }
 
+// Whether the village is covered, and still is after any one depot is lost.
+pub spec fn Region.is_safe(self, depots: [Size], village: Int) -> Bool {
+  @covers(depots, village) and every lost in depots {
+    any depot in depots {
+      depot != lost and @time(depot, village) is some(minutes) and minutes <= @limit
+    }
+  }
+}
+
+// How many people in the first `count` villages aren't safe.
+pub spec fn Region.people_exposed(self, depots: [Size], count: Int) -> Int {
+  if not 0 < count <= @villages.size { return 0 }
+  last = count - 1
+  @people_exposed(depots, last)
+    + if @is_safe(depots, last) { 0 } else { @villages[last].population }
+}
+
 pub spec fn Region.price(self, site: Int) -> Int {
   if 0 <= site < @sites.size { @sites[site].cost.units } else { 0 }
 }

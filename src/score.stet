@@ -17,8 +17,14 @@ pub data Score {
 pub Score is Ordered
 
 pub fn Score.of_plan(plan: Plan) -> Score {
+  claim result.exposed == plan.people_exposed()
+
   var total = Score {}
   for at, village in plan.region.villages {
+    invariant total.exposed == plan.region.people_exposed(plan.depots, at)
+
+    prove is_within(plan.assignments[at].backup, plan.region.limit)
+      == plan.region.is_safe(plan.depots, at)
     total =
       total.plus(Score.of_village(village.population, plan.assignments[at], plan.region.limit))
   }

@@ -11,10 +11,12 @@ pub fn improve(old_plan: Plan) -> Plan {
   proved require old_plan.region.fits_budget(old_plan.depots)
   proved require old_plan.region.keeps_commitments(old_plan.depots)
   claim is_allowed(result, old_plan)
+  claim result.people_exposed() <= old_plan.people_exposed()
 
   var current = copy old_plan
   loop {
     invariant is_allowed(current, old_plan)
+    invariant current.people_exposed() <= old_plan.people_exposed()
 
     current = best_move(current, old_plan) else return current
   }
@@ -34,6 +36,7 @@ pub spec fn is_partial(plan: Plan, old_plan: Plan) -> Bool {
 
 // A plan with what ranks it. Of two that serve the villages equally well, the cheaper is better.
 type Candidate { plan: Plan, rank: (Score, Money) }
+  claim @rank.0.exposed == @plan.people_exposed()
 
 fn Candidate.new(take plan: Plan) -> Candidate {
   rank = (Score.of_plan(plan), plan.cost())
@@ -49,6 +52,7 @@ fn Candidate.consider(edit self, take plan: Plan) {
 fn best_move(current: Plan, old_plan: Plan) -> Plan? {
   proved require is_allowed(current, old_plan)
   claim if result is some(next) { is_allowed(next, old_plan) }
+  claim if result is some(next) { next.people_exposed() <= current.people_exposed() }
 
   start = Candidate.new(current)
   openings = openings_for(current)
