@@ -47,3 +47,14 @@ test "impossible times are refused" {
     expect compute(ferry()) fails OldModuleFailed { reason: "its travel times don't fit the lists" }
   }
 }
+
+test "an exception in Python is reported" {
+  // Survey.new refuses this question, so it's put to the module directly.
+  question = Question { ..question_for(ferry()), budget: 0 }
+  _ = OldModule.plan(question) catch e {
+    expect e.message.contains("the committed sites cost more than the budget")
+    return
+  }
+
+  expect false
+}

@@ -1,5 +1,6 @@
 // These tests run the real main on a simulated machine.
 import server/scenarios { CommandResult, run_command, start_command, write_file }
+import ./old_module { Answer, OldModule }
 
 const lists = "--villages villages.csv --sites sites.csv --roads roads.csv"
 const usual = "{lists} --budget 2 --limit 30"
@@ -86,6 +87,16 @@ test "warns once about each place that's on no road, and still plans" with scena
     expect outcome.exit_code == 0 and outcome.stdout.contains("La Baie     200  La Baie     0.00")
     expect outcome.stderr
       == "depots: warning: no road leads to \"La Baie\"\ndepots: warning: no road leads to Est\n"
+  })
+}
+
+test "prints no plan if the old module's answer is wrong" with scenarios {
+  with_coast_road(() => {
+    OldModule.plan.answer_next(Answer { times: [], chosen: [] })
+    expect run_command(usual) == CommandResult {
+      exit_code: 1,
+      stderr: "depots: the old Python module failed: its travel times don't fit the lists\n",
+    }
   })
 }
 
