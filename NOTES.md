@@ -17,5 +17,20 @@
 3. A village's backup is never the same depot as its primary.
 4. No village that the old plan covered within the time limit loses that coverage.
 5. A village's primary is its nearest open depot, and its backup is the next nearest.
-6. The new plan never leaves fewer people within reach after a depot is lost than the old one could
-   count on: at least as many have two depots within the limit.
+6. At least as many people as under the old plan stay within reach whichever depot is lost.
+
+## Other rules
+- A trip of exactly the limit is within it.
+- A village with no people keeps the coverage that the old plan gave it, but wins no depot.
+- A village that the old plan left beyond the limit isn't protected. Its trip may get longer, and if
+  it's on an island, it may be left with no road to any depot.
+- Of two depots that are equally near, the one that's listed first is the primary.
+- Losing a depot closes no road, and a depot can serve any number of people.
+- Money is left unspent if no site would help. A depot that isn't committed is closed if that
+  saves money and leaves nobody worse off.
+- Names are compared exactly, apart from spaces around them. A village or a site that no road names
+  gets a warning, and is still planned for.
+- Column names may be in any case and order, and other columns are ignored.
+- These are refused: a missing column, a list with no villages or no sites, a name that's blank or
+  listed twice, a negative number, commitments that cost more than the budget, and numbers whose
+  totals wouldn't fit in 64 bits.
