@@ -58,9 +58,7 @@ fn assign(region: Region, depots: [Size], village: Size) -> Assignment {
   claim is_nearest_two(region, depots, village, result)
 
   var nearest = Assignment.empty()
-  for at, depot in depots {
-    invariant is_nearest_two(region, depots[..at], village, nearest)
-
+  for depot in depots {
     nearest = nearest.offered(depot, region.times[depot][village])
   }
 

@@ -23,6 +23,7 @@ pub fn Score.of_plan(plan: Plan) -> Score {
   for at, village in plan.region.villages {
     invariant total.exposed == plan.region.people_exposed(plan.depots, at)
 
+    // A village survives any one loss exactly when its backup is within the limit.
     prove is_within(plan.assignments[at].backup, plan.region.limit)
       == plan.region.is_safe(plan.depots, at)
     total =

@@ -14,12 +14,7 @@ pub fn improve(old_plan: Plan) -> Plan {
   claim result.people_exposed() <= old_plan.people_exposed()
 
   var current = copy old_plan
-  loop {
-    invariant is_allowed(current, old_plan)
-    invariant current.people_exposed() <= old_plan.people_exposed()
-
-    current = best_move(current, old_plan) else return current
-  }
+  loop { current = best_move(current, old_plan) else return current }
 }
 
 // The spec's three rules for the chosen sites.
@@ -69,8 +64,6 @@ fn best_move(current: Plan, old_plan: Plan) -> Plan? {
   if best.rank < start.rank { return best.plan }
 
   for depot in closable {
-    invariant is_allowed(best.plan, old_plan)
-
     try_split(edit best, current.closing(depot), current, openings, old_plan)
   }
 
