@@ -5,6 +5,7 @@ import ./survey { Minutes, Survey, TravelTime }
 
 pub type Baseline { pub readonly region: Region, pub readonly old_depots: List<Size> }
   // These hold whatever Python returns.
+  claim @region.are_different_sites(@old_depots)
   claim @region.fits_budget(@old_depots) and @region.keeps_commitments(@old_depots)
 
 pub data OldModuleFailed { reason: Text }

@@ -1,7 +1,7 @@
 // A set of open depots, and each village's nearest two, kept up to date as depots open and close.
 import ./assignment { Assignment, Trip, is_within }
 import ./region { Region }
-import ./survey { Money }
+import ./survey { Money, TravelTime }
 
 pub type Plan {
   pub readonly region: Frozen<Region>,
@@ -9,8 +9,9 @@ pub type Plan {
   pub readonly assignments: List<Assignment>,  // one for each village
 }
   claim @assignments.size == @region.villages.size
-  claim every depot in @depots { depot < @region.sites.size }
-  // A village's primary is its nearest open depot, and its backup is the next nearest.
+  claim @region.are_different_sites(@depots)
+  // A village's primary is its nearest open depot, and its backup is the next nearest. A tie goes
+  // to the site that's listed first.
   claim every village, assignment in @assignments {
     is_nearest_two(@region, @depots, village, assignment)
   }
@@ -26,11 +27,17 @@ pub spec fn is_nearest_two(
     and every depot in depots {
       if region.time(depot, village) is some(minutes) {
         assignment.primary is some(primary)
-          and primary.minutes <= minutes
           and (depot == primary.depot
-            or (assignment.backup is some(backup) and backup.minutes <= minutes))
+            or (comes_before(primary, depot, minutes)
+              and assignment.backup is some(backup)
+              and (depot == backup.depot or comes_before(backup, depot, minutes))))
       }
     }
+}
+
+// Whether the trip is shorter than one to the depot, or as short and to a site that's listed first.
+pub spec fn comes_before(trip: Trip, depot: Int, minutes: TravelTime) -> Bool {
+  trip.minutes < minutes or (trip.minutes == minutes and trip.depot < depot)
 }
 
 // A trip goes to an open depot, and takes the time that the table gives.
@@ -48,6 +55,7 @@ pub spec fn Plan.people_exposed(self) -> Int {
 
 pub fn Plan.new(region: Frozen<Region>, depots: [Size]) -> Plan {
   require depots.all(depot => depot < region.sites.size)
+  proved require region.are_different_sites(depots)
   claim identical(result.region, region) and result.depots == depots
 
   assignments = List.filled_by(region.villages.size, village => assign(region, depots, village))
@@ -66,6 +74,7 @@ fn assign(region: Region, depots: [Size], village: Size) -> Assignment {
 }
 
 pub fn Plan.opening(self, site: Size) -> Plan {
+  proved require not @depots.has(site)
   claim identical(result.region, @region) and result.depots == @depots + [site]
 
   times = @region.times[site]

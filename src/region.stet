@@ -43,6 +43,11 @@ pub spec fn Region.price(self, site: Int) -> Int {
   if 0 <= site < @sites.size { @sites[site].cost.units } else { 0 }
 }
 
+// Whether each depot is one of the sites, and none is listed twice.
+pub spec fn Region.are_different_sites(self, depots: [Size]) -> Bool {
+  depots.all_distinct(depot => depot) and every depot in depots { depot < @sites.size }
+}
+
 pub spec fn Region.fits_budget(self, depots: [Size]) -> Bool {
   depots.sum(site => @price(site)) <= @budget.units
 }
@@ -73,7 +78,8 @@ pub fn Region.cost(self, depots: [Size]) -> Money {
 
 // Whether these are different sites, which fit the budget and include the committed ones.
 pub fn Region.allows(self, depots: [Size]) -> Bool {
-  claim if result { @fits_budget(depots) and @keeps_commitments(depots) }
+  claim result
+    == (@are_different_sites(depots) and @fits_budget(depots) and @keeps_commitments(depots))
 
   depots.all(site => site < @sites.size and depots.count(other => other == site) == 1)
     and @cost(depots) <= @budget

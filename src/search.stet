@@ -73,7 +73,13 @@ fn best_move(current: Plan, old_plan: Plan) -> Plan? {
 // A closed site, and the score that the current plan would have if it opened as well.
 type Opening { site: Size, score: Score }
 
+spec fn are_closed(openings: [Opening], plan: Plan) -> Bool {
+  every opening in openings { not plan.depots.has(opening.site) }
+}
+
 fn openings_for(current: Plan) -> List<Opening> {
+  claim are_closed(result, current)
+
   var openings = List<Opening>()
   for site in 0..current.region.sites.size {
     if not current.depots.has(site) {
@@ -94,6 +100,7 @@ fn try_exchanges(
 ) {
   proved require is_allowed(best.plan, old_plan)
   proved require is_partial(rest, old_plan) and rest.region.fits_budget(rest.depots)
+  proved require are_closed(openings, rest)
   claim is_allowed(best.plan, old_plan)
 
   dropped = dropped_villages(rest, old_plan)
@@ -116,6 +123,7 @@ fn try_exchanges(
 // though neither does alone. Trying every pair would be slow, so the first site is picked greedily.
 fn try_split(edit best: Candidate, rest: Plan, current: Plan, openings: [Opening], old_plan: Plan) {
   proved require is_allowed(best.plan, old_plan) and is_partial(rest, old_plan)
+  proved require are_closed(openings, rest)
   claim is_allowed(best.plan, old_plan)
 
   first = first_of_pair(rest, current, openings, old_plan) else return
@@ -135,6 +143,9 @@ fn try_split(edit best: Candidate, rest: Plan, current: Plan, openings: [Opening
 // villages, and then has the best score.
 fn first_of_pair(rest: Plan, current: Plan, openings: [Opening], old_plan: Plan) -> Size? {
   proved require identical(rest.region, old_plan.region)
+  claim if result is some(site) {
+    any opening in openings { opening.site == site }
+  }
 
   region = rest.region
   cheapest = try openings.map(opening => region.sites[opening.site].cost).min()
