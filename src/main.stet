@@ -3,6 +3,7 @@ import cli
 import io
 import system
 import ./baseline
+import ./old_module { OldModule }
 import ./plan { Plan }
 import ./report
 import ./search
@@ -37,7 +38,27 @@ fn read_list<T: Owned>(file: cli.File, parse: fn(Str) -> List<T> fails survey.In
   }
 }
 
+// Whether each list is what its reader made of the file that its option names, and the budget and
+// the limit are the options'.
+spec fn was_read(input: Survey, options: Options) -> Bool {
+  input.budget == options.budget
+    and input.limit == options.limit
+    and (any io.read_text(path, _) returned text {
+      path == options.villages.path()
+        and survey.read_villages(text) returns list
+        and list == input.villages
+    })
+    and (any io.read_text(path, _) returned text {
+      path == options.sites.path() and survey.read_sites(text) returns list and list == input.sites
+    })
+    and (any io.read_text(path, _) returned text {
+      path == options.roads.path() and survey.read_roads(text) returns list and list == input.roads
+    })
+}
+
 fn read_survey(options: Options) -> Survey {
+  claim if succeeds { was_read(result, options) }
+
   villages = read_list(options.villages, survey.read_villages)
   sites = read_list(options.sites, survey.read_sites)
   roads = read_list(options.roads, survey.read_roads)
@@ -47,6 +68,26 @@ fn read_survey(options: Options) -> Survey {
 }
 
 fn run(options: Options) {
+  // Python is asked once, about the lists that were read.
+  claim OldModule.plan.calls.size <= 1
+  claim before OldModule.plan(question) {
+    last read_survey(options) returned lists and baseline.asks_about(question, lists)
+  }
+
+  // The report is about those lists. Its times are Python's, and so is the plan that it calls old.
+  claim before report.compare(first, _) {
+    last read_survey(options) returned lists and baseline.has_lists(first.region, lists)
+  }
+
+  claim before report.compare(first, _) {
+    any OldModule.plan returned answer { baseline.is_answer(first.region, first.depots, answer) }
+  }
+
+  // That report is all that's printed.
+  claim if succeeds {
+    any report.compare returned text { io.printed() == text.bytes }
+  }
+
   // The plans that are reported are ones that keep the rules.
   claim before report.compare(first, second) {
     first.region.fits_budget(first.depots)
@@ -72,6 +113,13 @@ fn run(options: Options) {
 }
 
 fn main() -> u8 {
+  // Nothing gets around the claims of `run`.
+  claim never uses report.compare except [run]
+  claim run.calls.size <= 1
+  claim before run(given) {
+    last cli.read<Options> returned asked and identical(asked, given)
+  }
+
   options = cli.read<Options>("depots") catch e { return cli.report(e) }
   run(options) catch failure {
     return io.report(failure.cause.exit_code, "depots: {system.unquoted_line(failure.message)}")

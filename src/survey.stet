@@ -41,6 +41,14 @@ pub fn Survey.new(
   budget: Cost,
   limit: TravelTime,
 ) -> Survey {
+  claim if succeeds {
+    result.villages == old villages
+      and result.sites == old sites
+      and result.roads == old roads
+      and result.budget == budget
+      and result.limit == limit
+  }
+
   // These bound every sum that a plan needs, so nothing can overflow later.
   people = total(villages.map(village => village.population), "populations")
   _ = total(sites.map(site => site.cost.units), "costs")
