@@ -5,6 +5,7 @@ import system
 import ./baseline
 import ./old_module { OldModule }
 import ./plan { Plan }
+import ./priorities { rank_of }
 import ./report
 import ./search
 import ./survey { Cost, Survey, TravelTime }
@@ -94,6 +95,7 @@ fn run(options: Options) {
       and first.region.keeps_commitments(first.depots)
       and search.is_allowed(second, first)
       and second.people_exposed() <= first.people_exposed()
+      and rank_of(second) <= rank_of(first)
   }
 
   input = read_survey(options)

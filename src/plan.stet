@@ -49,6 +49,27 @@ pub spec fn is_real_trip(region: Region, depots: [Size], village: Int, trip: Tri
   }
 }
 
+// The assignment that `is_nearest_two` describes. `nearest_two_is_unique` shows there's no other.
+pub spec fn nearest_two(region: Region, depots: [Size], village: Int) -> Assignment {
+  opaque
+
+  claim is_nearest_two(region, depots, village, result)
+
+  last = depots.last() else return Assignment.empty()
+  others = nearest_two(region, depots[..depots.size - 1], village)
+  if others.relies_on(last) { others } else { others.offered(last, region.time(last, village)) }
+}
+
+pub proof fn nearest_two_is_unique(
+  region: Region,
+  depots: [Size],
+  village: Int,
+  assignment: Assignment,
+) {
+  require is_nearest_two(region, depots, village, assignment)
+  claim assignment == nearest_two(region, depots, village)
+}
+
 pub spec fn Plan.people_exposed(self) -> Int {
   @region.people_exposed(@depots, @region.villages.size)
 }

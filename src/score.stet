@@ -1,6 +1,8 @@
 // How good a plan is for the villages.
 import ./assignment { Assignment, is_within }
-import ./plan { Plan }
+import ./plan { Plan, nearest_two_is_unique }
+import ./priorities { Measure, share }
+import ./region { Region }
 import ./survey { Minutes, Population, TravelTime }
 
 // Lower is better. Scores compare field by field, so this order is the charity's priorities. The
@@ -16,12 +18,34 @@ pub data Score {
 
 pub Score is Ordered
 
+pub spec fn Score.part(self, measure: Measure) -> Int {
+  match measure {
+    :exposed => @exposed
+    :out_of_reach => @out_of_reach
+    :no_primary => @no_primary
+    :primary_time => @primary_time.units
+    :no_backup => @no_backup
+    :backup_time => @backup_time.units
+  }
+}
+
+pub spec fn Score.is_for(self, region: Region, depots: [Size]) -> Bool {
+  every measure: Measure { @part(measure) == priorities.total(region, depots, measure) }
+}
+
 pub fn Score.of_plan(plan: Plan) -> Score {
   claim result.exposed == plan.people_exposed()
+  claim result.is_for(plan.region, plan.depots)
 
   var total = Score {}
   for at, village in plan.region.villages {
     invariant total.exposed == plan.region.people_exposed(plan.depots, at)
+    invariant every measure: Measure {
+      total.part(measure)
+        == range_list(0, at).sum(done => share(plan.region, plan.depots, done, measure))
+    }
+
+    proof nearest_two_is_unique(plan.region, plan.depots, at, plan.assignments[at])
 
     // A village survives any one loss exactly when its backup is within the limit.
     prove is_within(plan.assignments[at].backup, plan.region.limit)

@@ -1,5 +1,6 @@
 // Improves on the old plan by exchanging open and closed sites.
 import ./plan { Plan }
+import ./priorities { Rank, rank_of }
 import ./score { Score }
 import ./survey { Money }
 
@@ -12,6 +13,7 @@ pub fn improve(old_plan: Plan) -> Plan {
   proved require old_plan.region.keeps_commitments(old_plan.depots)
   claim is_allowed(result, old_plan)
   claim result.people_exposed() <= old_plan.people_exposed()
+  claim rank_of(result) <= rank_of(old_plan)
 
   var current = copy old_plan
   loop { current = best_move(current, old_plan) else return current }
@@ -32,6 +34,19 @@ pub spec fn is_partial(plan: Plan, old_plan: Plan) -> Bool {
 // A plan with what ranks it. Of two that serve the villages equally well, the cheaper is better.
 type Candidate { plan: Plan, rank: (Score, Money) }
   claim @rank.0.exposed == @plan.people_exposed()
+  claim as_rank(@rank.0, @rank.1) == rank_of(@plan)
+
+spec fn as_rank(score: Score, cost: Money) -> Rank {
+  (
+    score.part(:exposed),
+    score.part(:out_of_reach),
+    score.part(:no_primary),
+    score.part(:primary_time),
+    score.part(:no_backup),
+    score.part(:backup_time),
+    cost.units,
+  )
+}
 
 fn Candidate.new(take plan: Plan) -> Candidate {
   rank = (Score.of_plan(plan), plan.cost())
@@ -48,6 +63,7 @@ fn best_move(current: Plan, old_plan: Plan) -> Plan? {
   proved require is_allowed(current, old_plan)
   claim if result is some(next) { is_allowed(next, old_plan) }
   claim if result is some(next) { next.people_exposed() <= current.people_exposed() }
+  claim if result is some(next) { rank_of(next) < rank_of(current) }
 
   start = Candidate.new(current)
   openings = openings_for(current)

@@ -1,0 +1,49 @@
+// The charity's order of priorities, for claims. It's worked out from the table of times and a list
+// of depots, so it also ranks plans that the search never builds.
+import ./assignment { Trip }
+import ./plan { Plan, nearest_two }
+import ./region { Region }
+
+// What a plan is judged by. Each is added up over all the people, and lower is better.
+pub type Measure = exposed | out_of_reach | no_primary | primary_time | no_backup | backup_time
+
+// The six measures, and then the cost. Lower is better, and a part outweighs all that follow it.
+pub type Rank = (Int, Int, Int, Int, Int, Int, Int)
+
+pub spec fn rank_of(plan: Plan) -> Rank { rank(plan.region, plan.depots) }
+
+pub spec fn rank(region: Region, depots: [Size]) -> Rank {
+  (
+    total(region, depots, :exposed),
+    total(region, depots, :out_of_reach),
+    total(region, depots, :no_primary),
+    total(region, depots, :primary_time),
+    total(region, depots, :no_backup),
+    total(region, depots, :backup_time),
+    depots.sum(site => region.price(site)),
+  )
+}
+
+pub spec fn total(region: Region, depots: [Size], measure: Measure) -> Int {
+  range_list(0, region.villages.size).sum(village => share(region, depots, village, measure))
+}
+
+// What one village adds to a measure. Times are in hundredths of a minute.
+pub spec fn share(region: Region, depots: [Size], village: Int, measure: Measure) -> Int {
+  if not 0 <= village < region.villages.size { return 0 }
+
+  people = region.villages[village].population
+  nearest = nearest_two(region, depots, village)
+  match measure {
+    :exposed => if region.is_safe(depots, village) { 0 } else { people }
+    :out_of_reach => if region.covers(depots, village) { 0 } else { people }
+    :no_primary => if nearest.primary is none { people } else { 0 }
+    :primary_time => time_taken(nearest.primary, people)
+    :no_backup => if nearest.backup is none { people } else { 0 }
+    :backup_time => time_taken(nearest.backup, people)
+  }
+}
+
+spec fn time_taken(trip: Trip?, people: Int) -> Int {
+  if trip is some(made) { made.minutes.units * people } else { 0 }
+}
