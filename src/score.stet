@@ -1,6 +1,6 @@
 // How good a plan is for the villages.
 import ./assignment { Assignment, is_within }
-import ./plan { Plan, nearest_two_is_unique }
+import ./plan { Plan, is_nearest_two, nearest_two_is_unique }
 import ./priorities { Measure, share }
 import ./region { Region }
 import ./survey { Minutes, Population, TravelTime }
@@ -66,6 +66,22 @@ pub fn Score.of_village(people: Population, assignment: Assignment, limit: Trave
     no_backup: if assignment.backup is none { people } else { 0 },
     backup_time: if assignment.backup is some(trip) { trip.minutes * people } else { 0 },
   }
+}
+
+pub proof fn share_is_scored(region: Region, depots: [Size], village: Size, nearest: Assignment) {
+  require village < region.villages.size, is_nearest_two(region, depots, village, nearest)
+  claim if Score.of_village(
+    region.villages[village].population,
+    nearest,
+    region.limit,
+  ) returns score {
+    every measure: Measure {
+      score.part(measure) == share(region, depots, village, measure)
+    }
+  }
+
+  nearest_two_is_unique(region, depots, village, nearest)
+  prove is_within(nearest.backup, region.limit) == region.is_safe(depots, village)
 }
 
 pub fn Score.plus(self, other: Score) -> Score {

@@ -1,7 +1,8 @@
 // Improves on the old plan by exchanging open and closed sites.
 import ./plan { Plan }
-import ./priorities { Rank, rank_of }
-import ./score { Score }
+import ./priorities { Measure, Rank, rank_of, share }
+import ./region { Region }
+import ./score { Score, share_is_scored }
 import ./survey { Money }
 
 // Makes the best allowed move again and again, until none helps. A move opens a site, closes one,
@@ -89,12 +90,16 @@ fn best_move(current: Plan, old_plan: Plan) -> Plan? {
 // A closed site, and the score that the current plan would have if it opened as well.
 type Opening { site: Size, score: Score }
 
+spec fn Opening.is_for(self, current: Plan) -> Bool {
+  not current.depots.has(@site) and @score.is_for(current.region, current.depots + [@site])
+}
+
 spec fn are_closed(openings: [Opening], plan: Plan) -> Bool {
   every opening in openings { not plan.depots.has(opening.site) }
 }
 
 fn openings_for(current: Plan) -> List<Opening> {
-  claim are_closed(result, current)
+  claim every opening in result { opening.is_for(current) }
 
   var openings = List<Opening>()
   for site in 0..current.region.sites.size {
@@ -117,6 +122,8 @@ fn try_exchanges(
   proved require is_allowed(best.plan, old_plan)
   proved require is_partial(rest, old_plan) and rest.region.fits_budget(rest.depots)
   proved require are_closed(openings, rest)
+  proved require identical(rest.region, current.region)
+  proved require every opening in openings { opening.is_for(current) }
   claim is_allowed(best.plan, old_plan)
 
   dropped = dropped_villages(rest, old_plan)
@@ -140,6 +147,8 @@ fn try_exchanges(
 fn try_split(edit best: Candidate, rest: Plan, current: Plan, openings: [Opening], old_plan: Plan) {
   proved require is_allowed(best.plan, old_plan) and is_partial(rest, old_plan)
   proved require are_closed(openings, rest)
+  proved require identical(rest.region, current.region)
+  proved require every opening in openings { opening.is_for(current) }
   claim is_allowed(best.plan, old_plan)
 
   first = first_of_pair(rest, current, openings, old_plan) else return
@@ -158,7 +167,9 @@ fn try_split(edit best: Candidate, rest: Plan, current: Plan, openings: [Opening
 // Of the sites that leave money for another, returns the one that wins back the most dropped
 // villages, and then has the best score.
 fn first_of_pair(rest: Plan, current: Plan, openings: [Opening], old_plan: Plan) -> Size? {
-  proved require identical(rest.region, old_plan.region)
+  proved require identical(rest.region, old_plan.region) and identical(rest.region, current.region)
+  proved require are_closed(openings, rest)
+    and every opening in openings { opening.is_for(current) }
   claim if result is some(site) {
     any opening in openings { opening.site == site }
   }
@@ -200,7 +211,17 @@ fn dropped_villages(plan: Plan, old_plan: Plan) -> List<Size> {
 }
 
 // The villages that relied on the depot that `rest` has closed.
+spec fn are_moved(moved: [Size], rest: Plan, current: Plan) -> Bool {
+  moved == range_list(0, rest.assignments.size).filter(village => is_moved(village, rest, current))
+}
+
+spec fn is_moved(village: Int, rest: Plan, current: Plan) -> Bool {
+  rest.assignments.get(village) != current.assignments.get(village)
+}
+
 fn moved_villages(rest: Plan, current: Plan) -> List<Size> {
+  claim are_moved(result, rest, current)
+
   villages_where(rest, village => rest.assignments[village] != current.assignments[village])
 }
 
@@ -218,17 +239,77 @@ fn villages_where(plan: Plan, is_wanted: fn(Size) -> Bool) -> List<Size> {
 // relies on two depots at most, so trying a site against every depot takes just two more passes
 // over them all.
 fn exchange_score(opening: Opening, rest: Plan, current: Plan, moved: [Size]) -> Score {
+  proved require identical(rest.region, current.region) and are_moved(moved, rest, current)
+  proved require opening.is_for(current) and not rest.depots.has(opening.site)
+  claim result.is_for(rest.region, rest.depots + [opening.site])
+
+  spec with_depot = current.depots + [opening.site]
+  spec without_depot = rest.depots + [opening.site]
   region = rest.region
   times = region.times[opening.site]
 
   var score = opening.score
-  for village in moved {
+  for at, village in moved {
+    invariant every measure: Measure {
+      score.part(measure)
+        == opening.score.part(measure)
+          + moved[..at].sum(done => change(region, with_depot, without_depot, done, measure))
+    }
+
     people = region.villages[village].population
     kept = current.assignments[village].offered(opening.site, times[village])
     closed = rest.assignments[village].offered(opening.site, times[village])
+    proof share_is_scored(region, with_depot, village, kept)
+    proof share_is_scored(region, without_depot, village, closed)
     score = score.minus(Score.of_village(people, kept, region.limit))
       .plus(Score.of_village(people, closed, region.limit))
   }
 
+  prove every measure: Measure {
+    score.part(measure) == priorities.total(region, without_depot, measure)
+  } by {
+    only_moved_villages_change(rest, current, opening.site, moved, measure)
+  }
+
   score
+}
+
+spec fn change(region: Region, from: [Size], to: [Size], village: Int, measure: Measure) -> Int {
+  share(region, to, village, measure) - share(region, from, village, measure)
+}
+
+proof fn only_moved_villages_change(
+  rest: Plan,
+  current: Plan,
+  site: Size,
+  moved: [Size],
+  measure: Measure,
+) {
+  spec from = current.depots + [site]
+  spec to = rest.depots + [site]
+
+  require identical(rest.region, current.region), are_moved(moved, rest, current)
+  require not rest.depots.has(site), not current.depots.has(site)
+
+  claim priorities.total(rest.region, to, measure)
+    == priorities.total(rest.region, from, measure)
+      + moved.sum(village => change(rest.region, from, to, village, measure))
+
+  prove every village in 0..rest.assignments.size {
+    if not is_moved(village, rest, current) { change(rest.region, from, to, village, measure) == 0 }
+  } by {
+    nearest = rest.assignments[village].offered(site, rest.region.time(site, village))
+    share_is_scored(rest.region, from, village, nearest)
+    share_is_scored(rest.region, to, village, nearest)
+  }
+
+  villages = range_list(0, rest.assignments.size)
+  prove moved.sum(village => change(rest.region, from, to, village, measure))
+    == villages
+      .filter(village => is_moved(village, rest, current))
+      .sum(village => change(rest.region, from, to, village, measure))
+  prove moved.sum(village => change(rest.region, from, to, village, measure))
+    == villages.sum(village => change(rest.region, from, to, village, measure))
+  prove villages.sum(village => change(rest.region, from, to, village, measure))
+    == priorities.total(rest.region, to, measure) - priorities.total(rest.region, from, measure)
 }
