@@ -96,6 +96,7 @@ fn run(options: Options) {
       and search.is_allowed(second, first)
       and second.people_exposed() <= first.people_exposed()
       and rank_of(second) <= rank_of(first)
+      and search.is_local_best(second, first)
   }
 
   input = read_survey(options)

@@ -13,6 +13,8 @@ pub type Rank = (Int, Int, Int, Int, Int, Int, Int)
 pub spec fn rank_of(plan: Plan) -> Rank { rank(plan.region, plan.depots) }
 
 pub spec fn rank(region: Region, depots: [Size]) -> Rank {
+  claim result.6 >= 0
+
   (
     total(region, depots, :exposed),
     total(region, depots, :out_of_reach),
@@ -25,11 +27,15 @@ pub spec fn rank(region: Region, depots: [Size]) -> Rank {
 }
 
 pub spec fn total(region: Region, depots: [Size], measure: Measure) -> Int {
+  claim result >= 0
+
   range_list(0, region.villages.size).sum(village => share(region, depots, village, measure))
 }
 
 // What one village adds to a measure. Times are in hundredths of a minute.
 pub spec fn share(region: Region, depots: [Size], village: Int, measure: Measure) -> Int {
+  claim result >= 0
+
   if not 0 <= village < region.villages.size { return 0 }
 
   people = region.villages[village].population

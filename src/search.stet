@@ -15,9 +15,17 @@ pub fn improve(old_plan: Plan) -> Plan {
   claim is_allowed(result, old_plan)
   claim result.people_exposed() <= old_plan.people_exposed()
   claim rank_of(result) <= rank_of(old_plan)
+  claim is_local_best(result, old_plan)
+  claim terminates
 
   var current = copy old_plan
-  loop { current = best_move(current, old_plan) else return current }
+  loop {
+    spec rank = rank_of(current)
+
+    decreases (rank.0, rank.1, rank.2, rank.3, rank.4, rank.5, rank.6)
+
+    current = best_move(current, old_plan) else return current
+  }
 }
 
 // The spec's three rules for the chosen sites.
@@ -25,6 +33,28 @@ pub spec fn is_allowed(plan: Plan, old_plan: Plan) -> Bool {
   is_partial(plan, old_plan)
     and plan.region.fits_budget(plan.depots)
     and plan.region.keeps_coverage(plan.depots, old_plan.depots)
+}
+
+// Whether no plan that keeps those rules, and is one opening, closing or exchange away, is better.
+pub spec fn is_local_best(plan: Plan, old_plan: Plan) -> Bool {
+  no_exchange_beats(rank_of(plan), plan.depots, plan, old_plan) and every depot in plan.depots {
+    no_exchange_beats(rank_of(plan), plan.depots.filter(other => other != depot), plan, old_plan)
+  }
+}
+
+// Whether `rest` does no better than `best`, alone or with any one site that `current` has closed.
+spec fn no_exchange_beats(best: Rank, rest: [Size], current: Plan, old_plan: Plan) -> Bool {
+  not beats(rest, best, old_plan) and every site in 0..current.region.sites.size {
+    if not current.depots.has(site) { not beats(rest + [site], best, old_plan) }
+  }
+}
+
+// Whether the depots keep the three rules, and have a better rank than `best`.
+spec fn beats(depots: [Size], best: Rank, old_plan: Plan) -> Bool {
+  old_plan.region.fits_budget(depots)
+    and old_plan.region.keeps_commitments(depots)
+    and old_plan.region.keeps_coverage(depots, old_plan.depots)
+    and priorities.rank(old_plan.region, depots) < best
 }
 
 // What holds even halfway through a move.
@@ -55,6 +85,9 @@ fn Candidate.new(take plan: Plan) -> Candidate {
 }
 
 fn Candidate.consider(edit self, take plan: Plan) {
+  claim identical(@plan, old plan) or identical(@plan, old @plan)
+  claim rank_of(@plan) <= rank_of(old plan) and rank_of(@plan) <= rank_of(old @plan)
+
   other = Candidate.new(plan)
   if other.rank < @rank { self = other }
 }
@@ -65,6 +98,7 @@ fn best_move(current: Plan, old_plan: Plan) -> Plan? {
   claim if result is some(next) { is_allowed(next, old_plan) }
   claim if result is some(next) { next.people_exposed() <= current.people_exposed() }
   claim if result is some(next) { rank_of(next) < rank_of(current) }
+  claim if result is none { is_local_best(current, old_plan) }
 
   start = Candidate.new(current)
   openings = openings_for(current)
@@ -72,14 +106,25 @@ fn best_move(current: Plan, old_plan: Plan) -> Plan? {
 
   var best = copy start
   try_exchanges(edit best, current, current, openings, old_plan)
-  for depot in closable {
+  for at, depot in closable {
     invariant is_allowed(best.plan, old_plan)
+    invariant rank_of(best.plan) <= rank_of(current)
+    invariant no_exchange_beats(rank_of(best.plan), current.depots, current, old_plan)
+    invariant every tried in closable[..at] {
+      no_exchange_beats(
+        rank_of(best.plan),
+        current.depots.filter(other => other != tried),
+        current,
+        old_plan,
+      )
+    }
 
     try_exchanges(edit best, current.closing(depot), current, openings, old_plan)
   }
 
   if best.rank < start.rank { return best.plan }
 
+  prove is_local_best(current, old_plan)
   for depot in closable {
     try_split(edit best, current.closing(depot), current, openings, old_plan)
   }
@@ -94,12 +139,19 @@ spec fn Opening.is_for(self, current: Plan) -> Bool {
   not current.depots.has(@site) and @score.is_for(current.region, current.depots + [@site])
 }
 
+spec fn are_openings(openings: [Opening], current: Plan) -> Bool {
+  (every opening in openings { opening.is_for(current) })
+    and every site in 0..current.region.sites.size {
+      current.depots.has(site) or any opening in openings { opening.site == site }
+    }
+}
+
 spec fn are_closed(openings: [Opening], plan: Plan) -> Bool {
   every opening in openings { not plan.depots.has(opening.site) }
 }
 
 fn openings_for(current: Plan) -> List<Opening> {
-  claim every opening in result { opening.is_for(current) }
+  claim are_openings(result, current)
 
   var openings = List<Opening>()
   for site in 0..current.region.sites.size {
@@ -123,22 +175,43 @@ fn try_exchanges(
   proved require is_partial(rest, old_plan) and rest.region.fits_budget(rest.depots)
   proved require are_closed(openings, rest)
   proved require identical(rest.region, current.region)
-  proved require every opening in openings { opening.is_for(current) }
+  proved require are_openings(openings, current)
   claim is_allowed(best.plan, old_plan)
+  claim rank_of(best.plan) <= rank_of(old best.plan)
+  claim no_exchange_beats(rank_of(best.plan), rest.depots, current, old_plan)
 
   dropped = dropped_villages(rest, old_plan)
+  prove if not dropped.is_empty() {
+    rest.region.covers(old_plan.depots, dropped[0])
+      and not rest.region.covers(rest.depots, dropped[0])
+  }
+
+  prove dropped.is_empty() == old_plan.region.keeps_coverage(rest.depots, old_plan.depots)
   if dropped.is_empty() { best.consider(rest) }
 
   moved = moved_villages(rest, current)
-  for opening in openings {
+  for at, opening in openings {
     invariant is_allowed(best.plan, old_plan)
+    invariant rank_of(best.plan) <= rank_of(old best.plan)
+    invariant not beats(rest.depots, rank_of(best.plan), old_plan)
+    invariant every tried in openings[..at] {
+      not beats(rest.depots + [tried.site], rank_of(best.plan), old_plan)
+    }
+
+    prove if old_plan.region.keeps_coverage(rest.depots + [opening.site], old_plan.depots) {
+      every village in dropped {
+        rest.region.time(opening.site, village) is some(minutes) and minutes <= rest.region.limit
+      }
+    }
 
     if not completes(rest, opening.site, dropped) { continue }
 
+    prove old_plan.region.keeps_coverage(rest.depots + [opening.site], old_plan.depots)
+    prove old_plan.region.keeps_commitments(rest.depots + [opening.site])
+    score = exchange_score(opening, rest, current, moved)
     cost = rest.cost() + rest.region.sites[opening.site].cost
-    if (exchange_score(opening, rest, current, moved), cost) < best.rank {
-      best.consider(rest.opening(opening.site))
-    }
+    prove as_rank(score, cost) == priorities.rank(old_plan.region, rest.depots + [opening.site])
+    if (score, cost) < best.rank { best.consider(rest.opening(opening.site)) }
   }
 }
 
@@ -189,7 +262,11 @@ fn first_of_pair(rest: Plan, current: Plan, openings: [Opening], old_plan: Plan)
 
 // Whether the plan can afford the site, and the site reaches all of the plan's dropped villages.
 fn completes(plan: Plan, site: Size, dropped: [Size]) -> Bool {
-  claim if result { plan.region.fits_budget(plan.depots + [site]) }
+  claim result
+    == (plan.region.fits_budget(plan.depots + [site]) and every village in dropped {
+      plan.region.time(site, village) is some(minutes) and minutes <= plan.region.limit
+    })
+
   claim if result {
     every village in dropped { plan.region.covers(plan.depots + [site], village) }
   }
@@ -205,6 +282,10 @@ fn dropped_villages(plan: Plan, old_plan: Plan) -> List<Size> {
     if plan.region.covers(old_plan.depots, village) {
       plan.region.covers(plan.depots, village) or result.has(village)
     }
+  }
+
+  claim every village in result {
+    plan.region.covers(old_plan.depots, village) and not plan.region.covers(plan.depots, village)
   }
 
   villages_where(plan, village => old_plan.covers(village) and not plan.covers(village))
