@@ -103,9 +103,7 @@ fn checked_times(survey: Survey, rows: [List<Int?>]) -> List<List<TravelTime?>>?
 
   longest = survey.longest_possible_trip()
   var times = List<List<TravelTime?>>()
-  for site, row in rows {
-    invariant same_times(times, rows[..site])
-
+  for row in rows {
     if row.size != survey.villages.size { return none }
 
     var checked = List<TravelTime?>()

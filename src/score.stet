@@ -29,6 +29,7 @@ pub spec fn Score.part(self, measure: Measure) -> Int {
   }
 }
 
+// Whether every part is the true total for these depots.
 pub spec fn Score.is_for(self, region: Region, depots: [Size]) -> Bool {
   every measure: Measure { @part(measure) == priorities.total(region, depots, measure) }
 }
@@ -39,7 +40,6 @@ pub fn Score.of_plan(plan: Plan) -> Score {
 
   var total = Score {}
   for at, village in plan.region.villages {
-    invariant total.exposed == plan.region.people_exposed(plan.depots, at)
     invariant every measure: Measure {
       total.part(measure)
         == range_list(0, at).sum(done => share(plan.region, plan.depots, done, measure))
@@ -68,6 +68,7 @@ pub fn Score.of_village(people: Population, assignment: Assignment, limit: Trave
   }
 }
 
+// A village's score is its share of each measure, whenever its assignment is right.
 pub proof fn share_is_scored(region: Region, depots: [Size], village: Size, nearest: Assignment) {
   require village < region.villages.size, is_nearest_two(region, depots, village, nearest)
   claim if Score.of_village(
@@ -79,9 +80,6 @@ pub proof fn share_is_scored(region: Region, depots: [Size], village: Size, near
       score.part(measure) == share(region, depots, village, measure)
     }
   }
-
-  nearest_two_is_unique(region, depots, village, nearest)
-  prove is_within(nearest.backup, region.limit) == region.is_safe(depots, village)
 }
 
 pub fn Score.plus(self, other: Score) -> Score {

@@ -1,4 +1,6 @@
 // Improves on the old plan by exchanging open and closed sites.
+part proofs/search
+
 import ./plan { Plan }
 import ./priorities { Measure, Rank, rank_of, share }
 import ./region { Region }
@@ -67,18 +69,6 @@ type Candidate { plan: Plan, rank: (Score, Money) }
   claim @rank.0.exposed == @plan.people_exposed()
   claim as_rank(@rank.0, @rank.1) == rank_of(@plan)
 
-spec fn as_rank(score: Score, cost: Money) -> Rank {
-  (
-    score.part(:exposed),
-    score.part(:out_of_reach),
-    score.part(:no_primary),
-    score.part(:primary_time),
-    score.part(:no_backup),
-    score.part(:backup_time),
-    cost.units,
-  )
-}
-
 fn Candidate.new(take plan: Plan) -> Candidate {
   rank = (Score.of_plan(plan), plan.cost())
   Candidate { plan, rank }
@@ -135,21 +125,6 @@ fn best_move(current: Plan, old_plan: Plan) -> Plan? {
 // A closed site, and the score that the current plan would have if it opened as well.
 type Opening { site: Size, score: Score }
 
-spec fn Opening.is_for(self, current: Plan) -> Bool {
-  not current.depots.has(@site) and @score.is_for(current.region, current.depots + [@site])
-}
-
-spec fn are_openings(openings: [Opening], current: Plan) -> Bool {
-  (every opening in openings { opening.is_for(current) })
-    and every site in 0..current.region.sites.size {
-      current.depots.has(site) or any opening in openings { opening.site == site }
-    }
-}
-
-spec fn are_closed(openings: [Opening], plan: Plan) -> Bool {
-  every opening in openings { not plan.depots.has(opening.site) }
-}
-
 fn openings_for(current: Plan) -> List<Opening> {
   claim are_openings(result, current)
 
@@ -173,26 +148,16 @@ fn try_exchanges(
 ) {
   proved require is_allowed(best.plan, old_plan)
   proved require is_partial(rest, old_plan) and rest.region.fits_budget(rest.depots)
-  proved require are_closed(openings, rest)
-  proved require identical(rest.region, current.region)
-  proved require are_openings(openings, current)
+  proved require can_try(openings, rest, current)
   claim is_allowed(best.plan, old_plan)
   claim rank_of(best.plan) <= rank_of(old best.plan)
   claim no_exchange_beats(rank_of(best.plan), rest.depots, current, old_plan)
 
   dropped = dropped_villages(rest, old_plan)
-  prove if not dropped.is_empty() {
-    rest.region.covers(old_plan.depots, dropped[0])
-      and not rest.region.covers(rest.depots, dropped[0])
-  }
-
-  prove dropped.is_empty() == old_plan.region.keeps_coverage(rest.depots, old_plan.depots)
   if dropped.is_empty() { best.consider(rest) }
 
   moved = moved_villages(rest, current)
   for at, opening in openings {
-    invariant is_allowed(best.plan, old_plan)
-    invariant rank_of(best.plan) <= rank_of(old best.plan)
     invariant not beats(rest.depots, rank_of(best.plan), old_plan)
     invariant every tried in openings[..at] {
       not beats(rest.depots + [tried.site], rank_of(best.plan), old_plan)
@@ -219,9 +184,7 @@ fn try_exchanges(
 // though neither does alone. Trying every pair would be slow, so the first site is picked greedily.
 fn try_split(edit best: Candidate, rest: Plan, current: Plan, openings: [Opening], old_plan: Plan) {
   proved require is_allowed(best.plan, old_plan) and is_partial(rest, old_plan)
-  proved require are_closed(openings, rest)
-  proved require identical(rest.region, current.region)
-  proved require every opening in openings { opening.is_for(current) }
+  proved require can_try(openings, rest, current)
   claim is_allowed(best.plan, old_plan)
 
   first = first_of_pair(rest, current, openings, old_plan) else return
@@ -240,9 +203,7 @@ fn try_split(edit best: Candidate, rest: Plan, current: Plan, openings: [Opening
 // Of the sites that leave money for another, returns the one that wins back the most dropped
 // villages, and then has the best score.
 fn first_of_pair(rest: Plan, current: Plan, openings: [Opening], old_plan: Plan) -> Size? {
-  proved require identical(rest.region, old_plan.region) and identical(rest.region, current.region)
-  proved require are_closed(openings, rest)
-    and every opening in openings { opening.is_for(current) }
+  proved require identical(rest.region, old_plan.region) and can_try(openings, rest, current)
   claim if result is some(site) {
     any opening in openings { opening.site == site }
   }
@@ -284,6 +245,10 @@ fn dropped_villages(plan: Plan, old_plan: Plan) -> List<Size> {
     }
   }
 
+  claim result.is_empty() == plan.region.keeps_coverage(plan.depots, old_plan.depots) by {
+    if result.first() is some(village) { prove not plan.region.covers(plan.depots, village) }
+  }
+
   claim every village in result {
     plan.region.covers(old_plan.depots, village) and not plan.region.covers(plan.depots, village)
   }
@@ -292,14 +257,6 @@ fn dropped_villages(plan: Plan, old_plan: Plan) -> List<Size> {
 }
 
 // The villages that relied on the depot that `rest` has closed.
-spec fn are_moved(moved: [Size], rest: Plan, current: Plan) -> Bool {
-  moved == range_list(0, rest.assignments.size).filter(village => is_moved(village, rest, current))
-}
-
-spec fn is_moved(village: Int, rest: Plan, current: Plan) -> Bool {
-  rest.assignments.get(village) != current.assignments.get(village)
-}
-
 fn moved_villages(rest: Plan, current: Plan) -> List<Size> {
   claim are_moved(result, rest, current)
 
@@ -353,44 +310,4 @@ fn exchange_score(opening: Opening, rest: Plan, current: Plan, moved: [Size]) ->
   }
 
   score
-}
-
-spec fn change(region: Region, from: [Size], to: [Size], village: Int, measure: Measure) -> Int {
-  share(region, to, village, measure) - share(region, from, village, measure)
-}
-
-proof fn only_moved_villages_change(
-  rest: Plan,
-  current: Plan,
-  site: Size,
-  moved: [Size],
-  measure: Measure,
-) {
-  spec from = current.depots + [site]
-  spec to = rest.depots + [site]
-
-  require identical(rest.region, current.region), are_moved(moved, rest, current)
-  require not rest.depots.has(site), not current.depots.has(site)
-
-  claim priorities.total(rest.region, to, measure)
-    == priorities.total(rest.region, from, measure)
-      + moved.sum(village => change(rest.region, from, to, village, measure))
-
-  prove every village in 0..rest.assignments.size {
-    if not is_moved(village, rest, current) { change(rest.region, from, to, village, measure) == 0 }
-  } by {
-    nearest = rest.assignments[village].offered(site, rest.region.time(site, village))
-    share_is_scored(rest.region, from, village, nearest)
-    share_is_scored(rest.region, to, village, nearest)
-  }
-
-  villages = range_list(0, rest.assignments.size)
-  prove moved.sum(village => change(rest.region, from, to, village, measure))
-    == villages
-      .filter(village => is_moved(village, rest, current))
-      .sum(village => change(rest.region, from, to, village, measure))
-  prove moved.sum(village => change(rest.region, from, to, village, measure))
-    == villages.sum(village => change(rest.region, from, to, village, measure))
-  prove villages.sum(village => change(rest.region, from, to, village, measure))
-    == priorities.total(rest.region, to, measure) - priorities.total(rest.region, from, measure)
 }
