@@ -28,6 +28,28 @@ pub fn random_region(seed: u32) -> Frozen<Region> {
   Frozen.of(Region { villages, sites, times, budget, limit: 30 })
 }
 
+// Two dear sites that reach most villages, and six cheap ones that reach fewer. The budget is
+// tight, so it often pays to replace one depot with two.
+pub fn region_with_dear_sites(seed: u32) -> Frozen<Region> {
+  var rng = random.new(seed)
+  populations = List.filled_by(3 + rng.below(5), _ => Population(rng.below(9)))
+
+  var costs = List<Cost>(), times = List<List<TravelTime?>>()
+  for site in 0..8 {
+    is_dear = site % 4 == 0
+    costs.push(Money(if is_dear { 5 + rng.below(2) } else { 2 + rng.below(2) }))
+
+    var row = List<TravelTime?>()
+    for _ in populations {
+      row.push(Minutes(10 * rng.below(if is_dear { 5 } else { 9 })))
+    }
+
+    times.push(row)
+  }
+
+  region(populations, times, budget: Money(5 + rng.below(6)), costs: costs)
+}
+
 // A region with a limit of 30 minutes, where each site costs 1 unless there are costs.
 pub fn region(
   populations: List<Population>,

@@ -44,6 +44,28 @@ test "replaces a dear depot with two cheap ones, though neither could replace it
   expect improved(samples.region([5, 5], times, budget: 2, costs: [2, 1, 1.01, 1]), [0]) == [0]
 }
 
+test "a pair of sites can't replace a committed depot" {
+  times: List<List<TravelTime?>> = [[30, 30], [0, 90], [90, 0]]
+  region = samples.region([5, 5], times, budget: 2, costs: [2, 1, 1], committed: [0])
+  expect improved(region, [0]) == [0]
+}
+
+test "a pair of sites can't abandon a hamlet to give a town a backup" {
+  times: List<List<TravelTime?>> = [[30, 30], [0, 90], [1, 30.01]]
+  expect improved(samples.region([9000, 1], times, budget: 2, costs: [2, 1, 1]), [0]) == [0]
+}
+
+test "the first of a pair wins back the dropped villages, though another site scores better" {
+  times: List<List<TravelTime?>> = [[30, 30, 30], [0, 90, 90], [20, 90, 30], [20, 30, 90]]
+  region = samples.region([9000, 1, 1], times, budget: 2, costs: [2, 1, 1, 1])
+  expect improved(region, [0]) == [2, 3]
+}
+
+test "the first of a pair leaves money for the second" {
+  times: List<List<TravelTime?>> = [[10], [11], [20], [30]]
+  expect improved(samples.region([5], times, budget: 2, costs: [2, 2, 1, 1]), [0]) == [2, 3]
+}
+
 test "opens nothing if nothing is affordable" {
   expect improved(samples.region([5], [[10]], budget: 0.99), []).is_empty()
 }
@@ -128,6 +150,101 @@ test "from any start, the result keeps the rules and no single move beats it" (s
       expect model_rank(region, found) <= model_rank(region, other)
     }
   }
+}
+
+fn model_closed_sites(region: Region, depots: [Size]) -> List<Size> {
+  List.filled_by(region.sites.size, site => Size(site)).filter(site => not depots.has(site))
+}
+
+fn model_closings(depots: [Size]) -> List<List<Size>> {
+  depots.map(closed => depots.filter(depot => depot != closed))
+}
+
+fn model_single_moves(region: Region, depots: List<Size>) -> List<List<Size>> {
+  closed = model_closed_sites(region, depots)
+  var moves = List<List<Size>>()
+  for rest in [depots] + model_closings(depots) {
+    moves.push(rest)
+    moves.append(closed.map(site => rest + [site]))
+  }
+
+  moves
+}
+
+// For each depot, the first site is the best of those that leave money for a second.
+fn model_splits(region: Region, depots: [Size], old_depots: [Size]) -> List<List<Size>> {
+  closed = model_closed_sites(region, depots)
+  var moves = List<List<Size>>()
+  for rest in model_closings(depots) {
+    firsts = closed.filter(site => closed.any(second => {
+      second != site and model_cost(region, rest + [site, second]) <= region.budget.units
+    }))
+
+    first = firsts.min_by(site => model_promise(region, rest + [site], old_depots)) else continue
+    moves.append(closed.filter(site => site != first).map(second => rest + [first, second]))
+  }
+
+  moves
+}
+
+// How many villages have lost their coverage, and then the rank without the cost.
+fn model_promise(region: Region, depots: [Size], old_depots: [Size]) -> List<Int> {
+  var dropped = 0
+  for at, _ in region.villages {
+    if model_covers(region, old_depots, at) and not model_covers(region, depots, at) {
+      dropped += 1
+    }
+  }
+
+  [dropped] + model_rank(region, depots)[..6]
+}
+
+fn model_best(
+  region: Region,
+  moves: [List<Size>],
+  depots: [Size],
+  old_depots: [Size],
+) -> List<Size>? {
+  allowed = moves.filter(move => model_allows(region, move, old_depots))
+  best = try allowed.min_by(move => model_rank(region, move))
+  if model_rank(region, best) < model_rank(region, depots) { best } else { none }
+}
+
+// Runs the search and the model from a random start. Returns how often a depot was split in two.
+fn compare_with_model(region: Frozen<Region>, seed: u32) -> Int {
+  var rng = random.new(seed)
+  starts = every_set_of_sites(region).filter(depots => model_allows(region, depots, []))
+  old_depots = rng.choice(starts) else panic("the commitments fit the budget")
+
+  var depots = copy old_depots, splits = 0
+  loop {
+    if model_best(region, model_single_moves(region, depots), depots, old_depots) is some(next) {
+      depots = next
+      continue
+    }
+
+    pairs = model_splits(region, depots, old_depots)
+    depots = model_best(region, pairs, depots, old_depots) else break
+    splits += 1
+  }
+
+  expect improved(region, old_depots) == depots.sorted()
+  splits
+}
+
+test "the search ends where a model that builds every plan does" (seed: u32) {
+  _ = compare_with_model(samples.random_region(seed), seed)
+  _ = compare_with_model(samples.region_with_dear_sites(seed), seed)
+}
+
+test "it also does in many regions where a depot is replaced with two" {
+  var with_splits = 0
+  for at in 0..400 {
+    seed = u32(at)
+    if compare_with_model(samples.region_with_dear_sites(seed), seed) > 0 { with_splits += 1 }
+  }
+
+  expect with_splits >= 50  // Otherwise these regions would say little about that move.
 }
 
 test "the quick score of an exchange is the score of the plan that it makes" (seed: u32) {
