@@ -1,0 +1,87 @@
+"""Drawn regions, and a slow, plain model of the rules. It shares no code with the program.
+
+Costs and times are in hundredths. Sites and villages go by their positions in the lists.
+"""
+from collections import namedtuple
+
+Region = namedtuple("Region", "villages people sites costs committed roads budget limit")
+
+
+def draw_region(rng):
+    """A small region that may have junctions, islands, loops, repeated roads, roads of no minutes,
+    free sites, empty villages, sites in villages, and places that are on no road.
+    """
+    places = [f"{rng.choice(['Anse', 'anse', 'Île', 'Bel, Air'])} {at}" for at in range(14)]
+    villages = rng.sample(places, rng.randint(1, 8))
+    sites = rng.sample(places, rng.randint(1, 8))
+
+    # Amounts are a few multiples of one step, so ties and exact fits are common. Some are a
+    # hundredth more, so near misses are too.
+    def amount(step, most):
+        return step * rng.randint(0, most) + (rng.random() < 0.1)
+
+    time_step, cost_step = rng.choices([1, 10, 100, 335, 123_457], k=2)
+    ends = [rng.choices(places, k=2) for _ in range(rng.randint(0, 28))]
+    ends += [rng.sample(pair, 2) for pair in ends if rng.random() < 0.2]
+    rng.shuffle(ends)
+
+    costs = [amount(cost_step, 4) for _ in sites]
+    committed = [site for site in range(len(sites)) if rng.random() < 0.15]
+    most_people = rng.choice([3, 3000])
+    return Region(
+        villages=villages,
+        people=[rng.randint(0, most_people) for _ in villages],
+        sites=sites,
+        costs=costs,
+        committed=committed,
+        roads=[(start, end, amount(time_step, 5)) for start, end in ends],
+        budget=sum(costs[site] for site in committed) + amount(cost_step, 8),
+        limit=amount(time_step, 7),
+    )
+
+
+def travel_times(region):
+    """Returns times[site][village], by trying every road until none shortens any trip."""
+    rows = []
+    for site in region.sites:
+        known, before = {site: 0}, None
+        while known != before:
+            before = dict(known)
+            for one, other, time in region.roads:
+                for start, end in [(one, other), (other, one)]:
+                    if start in known and (end not in known or known[start] + time < known[end]):
+                        known[end] = known[start] + time
+        rows.append([known.get(village) for village in region.villages])
+    return rows
+
+
+def trips(times, depots, village):
+    """Returns each (time, depot) that the village has a road to, the nearest and earliest first."""
+    every_trip = [(times[depot][village], depot) for depot in depots]
+    return sorted(trip for trip in every_trip if trip[0] is not None)
+
+
+def cost(region, depots):
+    return sum(region.costs[depot] for depot in depots)
+
+
+def old_plan(region, times):
+    """Adds one site at a time, and judges each by the whole plan that it would make."""
+
+    def shortfall(depots):
+        beyond_limit = without_road = total_time = 0
+        for village, people in enumerate(region.people):
+            options = [time for time, _ in trips(times, depots, village)]
+            beyond_limit += 0 if options and options[0] <= region.limit else people
+            without_road += 0 if options else people
+            total_time += people * options[0] if options else 0
+        return beyond_limit, without_road, total_time
+
+    depots = list(region.committed)
+    while True:
+        larger = [depots + [site] for site in range(len(region.sites)) if site not in depots]
+        affordable = [plan for plan in larger if cost(region, plan) <= region.budget]
+        best = min([depots] + affordable, key=shortfall)  # The first of equals wins.
+        if best == depots:
+            return depots
+        depots = best
