@@ -6,6 +6,9 @@ from collections import namedtuple
 
 Region = namedtuple("Region", "villages people sites costs committed roads budget limit")
 
+# The charity's priorities, in order. Lower is better.
+Rank = namedtuple("Rank", "exposed out_of_reach no_primary primary_time no_backup backup_time cost")
+
 
 def draw_region(rng):
     """A small region that may have junctions, islands, loops, repeated roads, roads of no minutes,
@@ -85,3 +88,37 @@ def old_plan(region, times):
         if best == depots:
             return depots
         depots = best
+
+
+def rank(region, times, depots):
+    exposed = out_of_reach = 0
+    without_road, total_time = [0, 0], [0, 0]  # for the primary, and for the backup
+    for village, people in enumerate(region.people):
+        options = [time for time, _ in trips(times, depots, village)]
+        within = sum(time <= region.limit for time in options)
+        exposed += people if within < 2 else 0
+        out_of_reach += people if within < 1 else 0
+        for choice in (0, 1):
+            if choice < len(options):
+                total_time[choice] += people * options[choice]
+            else:
+                without_road[choice] += people
+    primary, backup = zip(without_road, total_time)
+    return Rank(exposed, out_of_reach, *primary, *backup, cost(region, depots))
+
+
+def covered(region, times, depots):
+    return {
+        village
+        for depot in depots
+        for village, time in enumerate(times[depot])
+        if time is not None and time <= region.limit
+    }
+
+
+def keeps_rules(region, times, depots, old_depots):
+    return (
+        cost(region, depots) <= region.budget
+        and set(region.committed) <= set(depots)
+        and covered(region, times, old_depots) <= covered(region, times, depots)
+    )

@@ -1,0 +1,53 @@
+#!/usr/bin/env python3
+"""Runs the built program on small, awkward regions, and checks all that it prints against the model.
+
+An argument sets how many regions are drawn.
+"""
+import random
+import sys
+
+sys.dont_write_bytecode = True
+
+import model
+from report_check import check_report, run_program
+
+COUNT = int(sys.argv[1]) if len(sys.argv) > 1 else 300
+
+
+def warnings_for(region):
+    on_roads = {place for road in region.roads for place in road[:2]}
+    places = dict.fromkeys(region.villages + region.sites)
+    return [f'depots: warning: no road leads to "{name}"' for name in places if name not in on_roads]
+
+
+def one_move_away(region, depots):
+    closings = [[depot for depot in depots if depot != closed] for closed in depots]
+    for rest in [depots] + closings:
+        yield rest
+        yield from (rest + [site] for site in range(len(region.sites)) if site not in depots)
+
+
+def check(region):
+    """Returns whether the new plan differs from the old."""
+    report, warnings = run_program(region)
+    assert warnings.splitlines() == warnings_for(region), warnings
+
+    times = model.travel_times(region)
+    old, new = check_report(region, times, report)
+    assert old == sorted(model.old_plan(region, times))
+    for other in one_move_away(region, new):
+        if model.keeps_rules(region, times, other, old):
+            assert model.rank(region, times, new) <= model.rank(region, times, other), other
+    return old != new
+
+
+changed = 0
+for seed in range(COUNT):
+    region = model.draw_region(random.Random(seed))
+    try:
+        changed += check(region)
+    except Exception:
+        print(f"seed {seed}: {region}", file=sys.stderr)
+        raise
+
+assert changed >= COUNT // 4, "too few regions gave the search anything to do"

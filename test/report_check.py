@@ -1,0 +1,123 @@
+"""Runs the built program on a model.Region, and checks every cell of the report that it prints."""
+import csv
+import os
+import re
+import subprocess
+
+import model
+
+
+def run_program(region):
+    """Returns what the program prints, and its warnings. It has to succeed."""
+    sites = [
+        (name, decimal(cost), "yes" if site in region.committed else "no")
+        for site, (name, cost) in enumerate(zip(region.sites, region.costs))
+    ]
+    roads = [(start, end, decimal(time)) for start, end, time in region.roads]
+    command = [os.environ["PROGRAM"]]
+    command += ["--budget", decimal(region.budget), "--limit", decimal(region.limit)]
+    command += write_csv("villages", ["name", "population"], zip(region.villages, region.people))
+    command += write_csv("sites", ["name", "cost", "committed"], sites)
+    command += write_csv("roads", ["from", "to", "minutes"], roads)
+    outcome = subprocess.run(command, capture_output=True, encoding="utf-8")
+    assert outcome.returncode == 0, outcome.stderr
+    return outcome.stdout, outcome.stderr
+
+
+def write_csv(name, header, rows):
+    with open(f"{name}.csv", "w", encoding="utf-8", newline="") as file:
+        csv.writer(file).writerows([header, *rows])
+    return [f"--{name}", f"{name}.csv"]
+
+
+def decimal(hundredths):
+    return f"{hundredths // 100}.{hundredths % 100:02}"
+
+
+def amount(hundredths):
+    return f"{hundredths // 100:,}.{hundredths % 100:02}"
+
+
+def check_report(region, times, report):
+    """Returns the old plan's depots and the new plan's, once they're known to keep the rules.
+
+    Only the choice of sites is taken from the report. All the rest of it is worked out again.
+    """
+    sections = [
+        [re.split(r"  +", line.strip()) for line in section.splitlines()]
+        for section in report.split("\n\n")
+    ]
+    old, new = (
+        [region.sites.index(row[0]) for row in sections[2][2:] if row[column] != "-"]
+        for column in (2, 3)
+    )
+    expected = [
+        [[heading(region)]],
+        [["Old plan", "New plan"], *zip(LABELS, *(figures(region, times, p) for p in (old, new)))],
+        [["Sites"], *site_rows(region, old, new)],
+        [["Assignments under the old plan"], *assignment_rows(region, times, old)],
+        [["Assignments under the new plan"], *assignment_rows(region, times, new)],
+    ]
+    for section, expected_section in zip(sections, expected, strict=True):
+        for row, expected_row in zip(section, expected_section, strict=True):
+            assert row == list(expected_row), f"expected {expected_row}, but got {row}"
+
+    assert model.keeps_rules(region, times, old, old) and model.keeps_rules(region, times, new, old)
+    assert model.rank(region, times, new) <= model.rank(region, times, old)
+    return old, new
+
+
+def heading(region):
+    people, villages = sum(region.people), len(region.villages)
+    return (
+        f"{people:,} {'person' if people == 1 else 'people'}"
+        f" in {villages:,} {'village' if villages == 1 else 'villages'},"
+        f" a budget of {amount(region.budget)}"
+        f" and a limit of {decimal(region.limit).rstrip('0').rstrip('.')} minutes"
+    )
+
+
+LABELS = [
+    "Depots",
+    "Cost",
+    "People within the limit",
+    "whichever depot is lost",
+    "Person-minutes to the primary",
+    "average minutes",
+    "people left out, with no road",
+    "Person-minutes to the backup",
+    "average minutes",
+    "people left out, with no road",
+]
+
+
+def figures(region, times, depots):
+    rank, people = model.rank(region, times, depots), sum(region.people)
+    cells = [f"{len(depots):,}", amount(rank.cost)]
+    cells += [f"{people - rank.out_of_reach:,}", f"{people - rank.exposed:,}"]
+    for time, left in [(rank.primary_time, rank.no_primary), (rank.backup_time, rank.no_backup)]:
+        served = people - left
+        average = amount((2 * time + served) // (2 * served)) if served else "-"  # A half goes up.
+        cells += [amount(time), average, f"{left:,}"]
+    return cells
+
+
+def site_rows(region, old, new):
+    yield ["Site", "Cost", "Old plan", "New plan"]
+    for site in sorted({*old, *new}):
+        state = "committed" if site in region.committed else "open"
+        states = [state if site in depots else "-" for depots in (old, new)]
+        yield [region.sites[site], amount(region.costs[site]), *states]
+
+
+def assignment_rows(region, times, depots):
+    yield ["Village", "People", "Primary", "Minutes", "Backup", "Minutes", "Within the limit"]
+    for village, name in enumerate(region.villages):
+        nearest = model.trips(times, depots, village)[:2]
+        cells = [cell for time, depot in nearest for cell in (region.sites[depot], amount(time))]
+        cells += ["-"] * (4 - len(cells))
+        within = sum(time <= region.limit for time, _ in nearest)
+        yield [name, f"{region.people[village]:,}", *cells, REACH[within]]
+
+
+REACH = ["neither", "primary only", "both"]
