@@ -1,6 +1,10 @@
 # Notes
 
 ## Open questions about the spec
+- **Is a plan that no single exchange improves good enough?** Taken as yes, since the spec asks for
+  exchanges. But when costs differ, the best plan can give a backup to far more people: to another
+  41% of one drawn district (README.md has the figures). Trying every plan would close that gap
+  for a district of about 20 sites, but would be a different design.
 - **Is the budget money, or a number of depots?** Taken as money: each site has a cost. With every
   cost set to 1, it's a number of depots.
 - **What comes first when the budget can't give everyone two depots within the limit?** Taken from

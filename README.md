@@ -54,9 +54,26 @@ The best plan has the most people within the limit whichever depot is lost. Ties
 people within the limit, the most with any road to a depot and the least population-weighted time to
 it, then those last two for the backup, and then the lowest cost.
 
-The search opens, closes or exchanges one site at a time, or replaces one depot with two sites, until
-none of those helps. So its plan may not be the best there is. On 120 random regions that were small
-enough to try every plan, it gave a backup to the most people possible in 115.
+The search opens, closes or exchanges one site at a time. When none of those helps, it tries to
+replace one depot with two sites. For that it picks the most promising first site, and doesn't try
+every pair.
+
+**So the new plan may not be the best there is, and it can be far from it,** most of all when costs
+differ. test/search_quality.py tries every plan that keeps the rules, on 80 drawn districts of 60
+villages and 18 sites, with money for about six. A miss is how many more of the district's people the
+best plan gives a backup within the limit.
+
+| Costs | Plan | Districts with no miss | Average miss | Worst miss |
+|-|-|-:|-:|-:|
+| Equal | Old | 14 of 80 | 6.8% | 26.7% |
+| Equal | New | 68 of 80 | 0.3% | 4.9% |
+| From 2 to 6 | Old | 7 of 80 | 17.6% | 51.2% |
+| From 2 to 6 | New | 55 of 80 | 2.0% | 41.0% |
+
+In that worst district the search kept the old plan, while the best one closes two of its depots and
+opens four sites. These figures aren't a bound, and another district may do worse. To repeat them:
+
+    stet build && (cd tmp && PROGRAM=./main ../test/search_quality.py)
 
 2,500 villages and 250 sites take about 3 seconds. 10,000 villages and 1,000 sites take about two
 minutes and 650 MB, and more than half of that time is Python's.

@@ -1,0 +1,92 @@
+#!/usr/bin/env python3
+"""Measures how far the search falls short, by trying every plan on drawn districts.
+
+It prints the figures that README.md gives, and fails if they get worse. To see them, build the
+program, and run this in an empty folder with the program's path in PROGRAM.
+"""
+import math
+import random
+import sys
+
+sys.dont_write_bytecode = True
+
+import model
+from report_check import check_report, run_program
+
+DISTRICTS = 80
+
+
+def draw_district(rng, draw_cost):
+    """60 villages in a square 100 minutes wide, each with roads to its four nearest. 18 of them
+    have a site, and there's money for about six.
+    """
+    spots = {f"v{at}": (rng.uniform(0, 100), rng.uniform(0, 100)) for at in range(60)}
+    roads = []
+    for name, spot in spots.items():
+        distances = sorted((math.dist(spot, there), other) for other, there in spots.items())
+        roads += [(name, other, round(100 * distance)) for distance, other in distances[1:5]]
+
+    return model.Region(
+        villages=list(spots),
+        people=[rng.randint(50, 2000) for _ in spots],
+        sites=rng.sample(list(spots), 18),
+        costs=[100 * draw_cost(rng) for _ in range(18)],
+        committed=[],
+        roads=roads,
+        budget=100 * 24,
+        limit=100 * 40,
+    )
+
+
+def most_people_with_a_backup(region, times, old):
+    """Tries every plan that fits the budget and keeps the old coverage. Villages are bits."""
+
+    def covered(depots):
+        return sum(1 << village for village in model.covered(region, times, depots))
+
+    reach, required = [covered([site]) for site in range(len(region.sites))], covered(old)
+    backed_up = set()
+
+    def extend(first_site, money, once, twice):
+        if once & required == required:
+            backed_up.add(twice)
+        for site in range(first_site, len(reach)):
+            if region.costs[site] <= money:
+                left = money - region.costs[site]
+                extend(site + 1, left, once | reach[site], twice | (once & reach[site]))
+
+    extend(0, region.budget, 0, 0)
+    return max(
+        sum(people for village, people in enumerate(region.people) if villages >> village & 1)
+        for villages in backed_up
+    )
+
+
+def misses(region):
+    """How many more of the people the best plan backs up than the old and the new, in percent."""
+    times = model.travel_times(region)
+    old, new = check_report(region, times, run_program(region)[0])
+    best, people = most_people_with_a_backup(region, times, old), sum(region.people)
+    reached = [people - model.rank(region, times, depots).exposed for depots in (old, new)]
+    assert max(reached) <= best
+    return [100 * (best - count) / people for count in reached]
+
+
+def measure(title, draw_cost):
+    """Returns how often the new plan is the best, and its average and worst miss."""
+    districts = [draw_district(random.Random(seed), draw_cost) for seed in range(DISTRICTS)]
+    for plan, found in zip(["old", "new"], zip(*map(misses, districts))):
+        best = found.count(0)
+        average, worst = round(sum(found) / DISTRICTS, 1), round(max(found), 1)
+        print(
+            f"{title}, {plan} plan: the best in {best} of {DISTRICTS},"
+            f" average miss {average}%, worst {worst}% (seed {found.index(max(found))})"
+        )
+    return best, average, worst
+
+
+best, average, worst = measure("Equal costs", lambda rng: 4)
+assert best >= 68 and average <= 0.3 and worst <= 4.9
+
+best, average, worst = measure("Unequal costs", lambda rng: rng.randint(2, 6))
+assert best >= 55 and average <= 2.0 and worst <= 41.0
