@@ -35,6 +35,6 @@
 - Names are compared exactly, apart from spaces around them. A village or a site that no road names
   gets a warning, and is still planned for.
 - Column names may be in any case and order, and other columns are ignored.
-- These are refused: a missing column, a list with no villages or no sites, a name that's blank or
-  listed twice, a negative number, commitments that cost more than the budget, and numbers whose
-  totals wouldn't fit in 64 bits.
+- These are refused: a missing column, two columns with the same name, a list with no villages or no
+  sites, a name that's blank or listed twice, a negative number, commitments that cost more than the
+  budget, and numbers whose totals wouldn't fit in 64 bits.

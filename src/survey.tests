@@ -46,6 +46,11 @@ test "a misspelled column can't drop the commitments" {
   }
 }
 
+test "nor can a second column of the same name" {
+  text = "name,cost,committed,{each("committed", " Committed")}\nPort,1,yes,no\n"
+  expect read_sites(text) fails Invalid { message: "two columns have the same name, on line 1" }
+}
+
 fn about_survey(villages: Str, sites: Str, roads: Str) -> Text {
   complaint(() => {
     Survey.new(

@@ -1,5 +1,5 @@
 #!/usr/bin/env python3
-"""Runs the built program on small, awkward regions, and checks all that it prints against the model.
+"""Runs the built program on small, awkward regions, and checks its output against the model.
 
 An argument sets how many regions are drawn.
 """
@@ -17,7 +17,8 @@ COUNT = int(sys.argv[1]) if len(sys.argv) > 1 else 300
 def warnings_for(region):
     on_roads = {place for road in region.roads for place in road[:2]}
     places = dict.fromkeys(region.villages + region.sites)
-    return [f'depots: warning: no road leads to "{name}"' for name in places if name not in on_roads]
+    cut_off = [name for name in places if name not in on_roads]
+    return [f'depots: warning: no road leads to "{name}"' for name in cut_off]
 
 
 def one_move_away(region, depots):
@@ -51,3 +52,19 @@ for seed in range(COUNT):
         raise
 
 assert changed >= COUNT // 4, "too few regions gave the search anything to do"
+
+# The largest totals that are accepted still come out exact.
+MOST = 2**63 - 1
+for people, time in [(1, MOST), (MOST, 1), (7, MOST // 7)]:
+    check(
+        model.Region(
+            villages=["Anse 1"],
+            people=[people],
+            sites=["Port 2", "Mill 3"],
+            costs=[MOST, 0],
+            committed=[],
+            roads=[("Anse 1", "Port 2", time), ("Port 2", "Mill 3", 0)],
+            budget=MOST,
+            limit=MOST,
+        )
+    )
