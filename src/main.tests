@@ -1,4 +1,5 @@
 // These tests run the real main on a simulated machine.
+import glue
 import server/scenarios { CommandResult, run_command, start_command, write_file }
 import ./old_module { Answer, OldModule }
 
@@ -96,6 +97,16 @@ test "prints no plan if the old module's answer is wrong" with scenarios {
     expect run_command(usual) == CommandResult {
       exit_code: 1,
       stderr: "depots: the old Python module failed: its travel times don't fit the lists\n",
+    }
+  })
+}
+
+test "prints no plan if the old module raises an exception" with scenarios {
+  with_coast_road(() => {
+    OldModule.plan.answer_next(glue.LibraryError { message: "MemoryError" })
+    expect run_command(usual) == CommandResult {
+      exit_code: 1,
+      stderr: "depots: the old Python module failed: MemoryError\n",
     }
   })
 }

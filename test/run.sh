@@ -30,5 +30,9 @@ diff "$example/report.txt" out
 expect_exit 2 plan_example --budget 3999.99 --limit 40
 expect_text err 'the committed sites cost 4000.00'
 
+plan_onto_full_disk() { plan_example --budget 10000 --limit 40 > /dev/full; }
+expect_exit 3 plan_onto_full_disk
+expect_text err 'the output is incomplete'
+
 expect_exit 0 "$PROGRAM" --help
 expect_text out usage
