@@ -22,6 +22,10 @@
 4. No village that the old plan covered within the time limit loses that coverage.
 5. A village's primary is its nearest open depot, and its backup is the next nearest.
 6. At least as many people as under the old plan stay within reach whichever depot is lost.
+7. The new plan is never worse than the old one by the order of priorities in README.md, and no
+   single opening, closing or exchange that keeps these rules would improve it.
+8. No plan lists a site twice.
+9. The report is about the lists that were read, and its times and its old plan are Python's.
 
 ## Other rules
 - A trip of exactly the limit is within it.

@@ -79,16 +79,44 @@ opens four sites. These figures aren't a bound, and another district may do wors
 minutes and 650 MB, and more than half of that time is Python's.
 
 ## What's proved
-For the lists as they were read and the travel times that Python gives, whenever there's a report:
-- The new plan fits the budget, and includes every committed site.
+Whenever there's a report, this is true of the two plans that it's made from.
+
+**Where they come from**
+- Both plans are for the budget and the limit on the command line, and for the lists that were read
+  from the three files that it names.
+- Python is asked once, about exactly those lists. The travel times are the ones that it returned,
+  and the old plan is the one that it chose.
+
+**The rules, going by those times**
+- Both plans fit the budget, include every committed site, and list no site twice.
 - Every village that the old plan covers within the limit is still covered.
 - In both plans, a village's primary is its nearest open depot. Its backup is the next nearest, and
-  is always a different depot. It only lacks one if there's no such depot with a road to it.
+  is always a different depot. It only lacks one if there's no such depot with a road to it. A tie
+  goes to the site that's listed first.
 - At least as many people as under the old plan stay within the limit whichever depot is lost.
 
-**Checked on every run:** that Python's plan fits the budget and the commitments, and that its table
-has a possible time, or no road, for each site and village. If not, no plan is printed.
+**The search**
+- The new plan is never worse than the old one, by the whole order of priorities above.
+- The search ends, and then no single opening, closing or exchange that keeps the rules would give a
+  better plan. That doesn't make it the best plan.
 
-**Only tested:** reading the files, that Python's times are the quickest routes, Python's choice of
-sites, that the search ends and leaves no single opening, closing or exchange that would help, and
-the report's text and totals.
+**Where the proofs stop.** They begin after the CSV has been parsed, and end before the plans are
+turned into text, though a run that succeeds is proved to print that text. They say nothing of what
+happens inside Python. Nor do they say that good input always gets a report.
+
+## What's checked on every run
+If one of these checks fails, no plan is printed.
+- Python's plan names different sites, fits the budget and includes the commitments. That's why the
+  old plan keeps those rules.
+- Python's table has a possible time, or no road, for each site and village. A time that's possible
+  but wrong would get through.
+- No total overflows. Input that's too large for that is refused at the start.
+
+## What's only tested
+| What | How | Where |
+|-|-|-|
+| Reading the files, and refusing bad ones | Hand-made cases | src/survey.tests, src/main.tests |
+| That Python's times are the quickest routes, and that it adds the site that helps most | Against a plain model, on 5,000 drawn networks with junctions, islands, repeated roads and roads of no minutes | test/legacy.py |
+| That good input gets a report, and the report's text, totals and warnings | Every cell against that model, on 300 such regions with fractional costs and times, and one of 2,500 villages | test/drawn_regions.py, test/large_region.py |
+| Which move the search makes, and that it replaces one depot with two when it should | Against a search that builds every plan that it considers | src/search.tests |
+| How close the new plan comes to the best | The table above | test/search_quality.py |

@@ -49,7 +49,8 @@ pub spec fn is_real_trip(region: Region, depots: [Size], village: Int, trip: Tri
   }
 }
 
-// The assignment that `is_nearest_two` describes. `nearest_two_is_unique` shows there's no other.
+// The assignment that `is_nearest_two` describes. `nearest_two_is_unique` shows there's no other,
+// so a slip in `offered` would break this function's claim, and can't change what it means.
 pub spec fn nearest_two(region: Region, depots: [Size], village: Int) -> Assignment {
   opaque
 
