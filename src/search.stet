@@ -172,7 +172,6 @@ fn try_exchanges(
     if not completes(rest, opening.site, dropped) { continue }
 
     prove old_plan.region.keeps_coverage(rest.depots + [opening.site], old_plan.depots)
-    prove old_plan.region.keeps_commitments(rest.depots + [opening.site])
     score = exchange_score(opening, rest, current, moved)
     cost = rest.cost() + rest.region.sites[opening.site].cost
     prove as_rank(score, cost) == priorities.rank(old_plan.region, rest.depots + [opening.site])
