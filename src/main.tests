@@ -91,6 +91,15 @@ test "warns once about each place that's on no road, and still plans" with scena
   })
 }
 
+test "a road still leads to a village whose name has a no-break space after it" with scenarios {
+  with_coast_road(() => {
+    expected = run_command(usual)
+    roads = "from,to,minutes\nWest,Anse,5\nAnse\u{a0},Middle,20\nMiddle,Baie,20\nBaie,East,5\n"
+    write_file("roads.csv", roads)
+    expect run_command(usual) == expected
+  })
+}
+
 test "prints no plan if the old module's answer is wrong" with scenarios {
   with_coast_road(() => {
     OldModule.plan.answer_next(Answer { times: [], chosen: [] })
