@@ -1,0 +1,54 @@
+#!/usr/bin/env python3
+"""Writes each mention of a name in another way that looks the same, on drawn regions.
+
+Neither the report nor the warnings may change.
+"""
+import random
+import sys
+import unicodedata
+
+sys.dont_write_bytecode = True
+
+import model
+from report_check import run_program
+
+SPACES = [chr(code) for code in range(0x10000) if unicodedata.category(chr(code)) == "Zs"]
+SPACES += ["\t", "\n"]
+INVISIBLE = [
+    unicodedata.lookup(name)
+    for name in [
+        "SOFT HYPHEN",
+        "ZERO WIDTH SPACE",
+        "ZERO WIDTH NO-BREAK SPACE",
+        "WORD JOINER",
+        "LEFT-TO-RIGHT MARK",
+        "RIGHT-TO-LEFT MARK",
+        "ARABIC LETTER MARK",
+        "LEFT-TO-RIGHT EMBEDDING",
+        "POP DIRECTIONAL FORMATTING",
+        "FIRST STRONG ISOLATE",
+        "POP DIRECTIONAL ISOLATE",
+    ]
+]
+
+
+def respelled(rng, name):
+    def spaces(least):
+        return "".join(rng.choices(SPACES, k=rng.randint(least, 2)))
+
+    letters = [spaces(1) if letter == " " else letter for letter in name]
+    text = unicodedata.normalize(rng.choice(["NFC", "NFD"]), "".join(letters))
+    text = spaces(0) + text + spaces(0)
+    at = rng.randint(0, len(text))
+    return text[:at] + rng.choice(["", rng.choice(INVISIBLE)]) + text[at:]
+
+
+for seed in range(150):
+    rng = random.Random(seed)
+    region = model.draw_region(rng)
+    pasted = region._replace(
+        villages=[respelled(rng, name) for name in region.villages],
+        sites=[respelled(rng, name) for name in region.sites],
+        roads=[(respelled(rng, a), respelled(rng, b), time) for a, b, time in region.roads],
+    )
+    assert run_program(pasted) == run_program(region), f"seed {seed}: {pasted!a}"
