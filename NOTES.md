@@ -36,8 +36,10 @@
 - Losing a depot closes no road, and a depot can serve any number of people.
 - Money is left unspent if no site would help. A depot that isn't committed is closed if that
   saves money and leaves nobody worse off.
-- Names are compared exactly, apart from spaces around them. A village or a site that no road names
-  gets a warning, and is still planned for.
+- Names that look the same are the same place. Spaces of any kind around a name are dropped, a run of
+  them inside it is one space, an accent may be typed apart from its letter, and invisible marks for
+  line breaks and direction are ignored. Capitals, accents and punctuation still count.
+- A village or a site that no road names gets a warning, and is still planned for.
 - Column names may be in any case and order, and other columns are ignored.
 - These are refused: a missing column, two columns with the same name, a list with no villages or no
   sites, a name that's blank or listed twice, a negative number, commitments that cost more than the

@@ -49,13 +49,14 @@ pub spec fn has_lists(region: Region, survey: Survey) -> Bool {
 
 // Whether the question holds the whole survey, in the same order, and nothing else.
 pub spec fn asks_about(question: Question, survey: Survey) -> Bool {
-  question.villages == survey.villages.map(village => village.name)
+  question.villages == survey.villages.map(village => Text(village.name))
     and question.populations == survey.villages.map(village => village.population)
-    and question.sites == survey.sites.map(site => site.name)
+    and question.sites == survey.sites.map(site => Text(site.name))
     and question.costs == survey.sites.map(site => site.cost.units)
     and question.committed
       == range_list(0, survey.sites.size).filter(at => survey.sites.get(at)?.is_committed == true)
-    and question.roads == survey.roads.map(road => (road.from, road.to, road.minutes.units))
+    and question.roads
+      == survey.roads.map(road => (Text(road.from), Text(road.to), road.minutes.units))
     and question.budget == survey.budget.units
     and question.limit == survey.limit.units
 }
@@ -84,12 +85,12 @@ fn question_for(survey: Survey) -> Question {
   }
 
   Question {
-    villages: survey.villages.map(village => village.name),
+    villages: survey.villages.map(village => Text(village.name)),
     populations: survey.villages.map(village => village.population),
-    sites: survey.sites.map(site => site.name),
+    sites: survey.sites.map(site => Text(site.name)),
     costs: survey.sites.map(site => site.cost.units),
     committed,
-    roads: survey.roads.map(road => (road.from, road.to, road.minutes.units)),
+    roads: survey.roads.map(road => (Text(road.from), Text(road.to), road.minutes.units)),
     budget: survey.budget.units,
     limit: survey.limit.units,
   }

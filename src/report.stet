@@ -61,7 +61,12 @@ fn sites(old_plan: Plan, new_plan: Plan) -> Text {
   var rows: List<List<Text>> = [["Site", "Cost", "Old plan", "New plan"]]
   for at, site in old_plan.region.sites {
     if old_plan.depots.has(at) or new_plan.depots.has(at) {
-      rows.push([site.name, amount(site.cost), site_state(old_plan, at), site_state(new_plan, at)])
+      rows.push([
+        Text(site.name),
+        amount(site.cost),
+        site_state(old_plan, at),
+        site_state(new_plan, at),
+      ])
     }
   }
 
@@ -84,7 +89,7 @@ fn assignments(plan: Plan) -> Text {
     (backup, backup_time) = trip_cells(region, assignment.backup)
     people = village.population.with_commas()
     rows.push([
-      village.name,
+      Text(village.name),
       people,
       primary,
       primary_time,
@@ -99,7 +104,7 @@ fn assignments(plan: Plan) -> Text {
 
 fn trip_cells(region: Region, trip: Trip?) -> (Text, Text) {
   found = trip else return ("-", "-")
-  (region.sites[found.depot].name, amount(found.minutes))
+  (Text(region.sites[found.depot].name), amount(found.minutes))
 }
 
 fn reach(region: Region, assignment: Assignment) -> Text {

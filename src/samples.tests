@@ -1,5 +1,6 @@
 // Regions for tests.
 import random
+import ./name { Name }
 import ./region { Region }
 import ./survey { Cost, Minutes, Population, Money, Site, TravelTime, Village }
 
@@ -7,10 +8,13 @@ import ./survey { Cost, Minutes, Population, Money, Site, TravelTime, Village }
 // It may have free sites, empty villages and missing roads. Its commitments fit its budget.
 pub fn random_region(seed: u32) -> Frozen<Region> {
   var rng = random.new(seed)
-  villages =
-    List.filled_by(1 + rng.below(8), at => Village { name: "v{at}", population: rng.below(5) })
+  villages = List.filled_by(1 + rng.below(8), at => Village {
+    name: Name("v{at}"),
+    population: rng.below(5),
+  })
+
   sites = List.filled_by(1 + rng.below(8), at => {
-    Site { name: "s{at}", cost: Money(rng.below(4)), is_committed: rng.below(6) == 0 }
+    Site { name: Name("s{at}"), cost: Money(rng.below(4)), is_committed: rng.below(6) == 0 }
   })
 
   var times = List<List<TravelTime?>>()
@@ -58,10 +62,13 @@ pub fn region(
   costs: List<Cost> = [],
   committed: List<Int> = [],
 ) -> Frozen<Region> {
-  villages =
-    List.filled_by(populations.size, at => Village { name: "v{at}", population: populations[at] })
+  villages = List.filled_by(populations.size, at => Village {
+    name: Name("v{at}"),
+    population: populations[at],
+  })
+
   sites = List.filled_by(times.size, at => {
-    Site { name: "s{at}", cost: costs.get(at) else 1, is_committed: committed.has(at) }
+    Site { name: Name("s{at}"), cost: costs.get(at) else 1, is_committed: committed.has(at) }
   })
 
   Frozen.of(Region { villages, sites, times, budget, limit: 30 })

@@ -1,5 +1,6 @@
 // The charity's three lists, of villages, possible sites and roads, and how they're read from CSV.
 import csv
+import ./name { Name, tidy }
 
 pub type Money = Decimal(2)
 pub type Minutes = Decimal(2)
@@ -7,7 +8,6 @@ pub type Minutes = Decimal(2)
 pub type Cost = Money where it >= 0, "can't be negative"
 pub type TravelTime = Minutes where it >= 0, "can't be negative"
 pub type Population = Int where it >= 0, "can't be negative"
-pub type Name = Text where not it.is_empty(), "can't be blank"
 
 pub data Village { name: Name, population: Population }
 pub data Site { name: Name, cost: Cost, is_committed: Bool }
@@ -79,7 +79,7 @@ fn total(amounts: [Int], what: Str) -> Int {
 pub fn Survey.longest_possible_trip(self) -> Minutes { @roads.sum(road => road.minutes) }
 
 // The villages and sites that no road names. Each is either cut off or misspelled.
-pub fn Survey.places_without_roads(self) -> List<Text> {
+pub fn Survey.places_without_roads(self) -> List<Name> {
   on_roads = Set.of(@roads.map(road => road.from) + @roads.map(road => road.to))
   places = Set.of(@villages.map(village => village.name) + @sites.map(site => site.name))
   places.keys().filter(name => not on_roads.has(name))
@@ -103,7 +103,7 @@ fn read_rows<T: csv.Csv + Owned>(text: Str) -> List<T> {
   var rows = List<T>()
   {
     var reader = csv.named_reader(text, ',')
-    reader.rename_columns(name => name.trim().lower_ascii())
+    reader.rename_columns(column => tidy(column).lower_ascii())
     for column in csv.column_names<T>() {
       if not reader.names.has(column) { fail Invalid { message: "there's no {column} column" } }
     }
@@ -122,12 +122,12 @@ fn read_rows<T: csv.Csv + Owned>(text: Str) -> List<T> {
   rows
 }
 
-fn check_names(names: [Text]) {
+fn check_names(names: [Name]) {
   if names.is_empty() {
     fail Invalid { message: "there are no rows below the header" }
   }
 
-  var seen = Set<Text>()
+  var seen = Set<Name>()
   for name in names {
     if seen.has(name) { fail Invalid { message: "\"{name}\" is listed twice" } }
     seen.add(name)

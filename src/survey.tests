@@ -40,6 +40,12 @@ test "says what's wrong with a list" {
   expect about_sites("A,1,no\nA,1,yes") == `"A" is listed twice`
 }
 
+test "a no-break space doesn't hide a blank name, a repeated one or a column" {
+  expect about_villages("\u{a0},1") == "name: can't be blank, on line 2"
+  expect about_villages("A,1\nA\u{a0},3") == `"A" is listed twice`
+  expect read_villages("name\u{a0},population\nA,1") == [Village { name: "A", population: 1 }]
+}
+
 test "a misspelled column can't drop the commitments" {
   expect read_sites("name,cost,commited\nPort,1,yes\n") fails Invalid {
     message: "there's no committed column",
