@@ -91,6 +91,17 @@ test "warns once about each place that's on no road, and still plans" with scena
   })
 }
 
+test "warns of a village that's misspelled on just one of its roads" with scenarios {
+  with_coast_road(() => {
+    roads = "from,to,minutes\nWest,Anse,5\nAnes,Middle,20\nMiddle,Baie,20\nBaie,East,5\n"
+    write_file("roads.csv", roads)
+    outcome = run_command(usual)
+    expect outcome.exit_code == 0
+    expect outcome.stderr
+      == "depots: warning: a road ends at Anes, which isn't a village or a site\n"
+  })
+}
+
 test "a road still leads to a village whose name has a no-break space after it" with scenarios {
   with_coast_road(() => {
     expected = run_command(usual)
