@@ -1,8 +1,5 @@
 #!/usr/bin/env python3
-"""Writes each mention of a name in another way that looks the same, on drawn regions.
-
-Neither the report nor the warnings may change.
-"""
+"""Tests that how a name is written can't quietly change the map, on drawn regions."""
 import random
 import sys
 import unicodedata
@@ -43,12 +40,33 @@ def respelled(rng, name):
     return text[:at] + rng.choice(["", rng.choice(INVISIBLE)]) + text[at:]
 
 
-for seed in range(150):
-    rng = random.Random(seed)
-    region = model.draw_region(rng)
+def check_lookalikes(rng, region):
+    """Each mention of a name is written another way that looks the same. Nothing may change."""
     pasted = region._replace(
         villages=[respelled(rng, name) for name in region.villages],
         sites=[respelled(rng, name) for name in region.sites],
         roads=[(respelled(rng, a), respelled(rng, b), time) for a, b, time in region.roads],
     )
-    assert run_program(pasted) == run_program(region), f"seed {seed}: {pasted!a}"
+    assert run_program(pasted) == run_program(region), ascii(pasted)
+
+
+def check_slip(rng, region):
+    """One end of one road is mistyped. A warning has to name it."""
+    roads = [list(road) for road in region.roads]
+    road, end = rng.choice(roads), rng.randrange(2)
+    name = road[end]
+    road[end] = rng.choice([name.upper(), name[1:], name[1] + name[0] + name[2:], name + "."])
+    _, warnings = run_program(region._replace(roads=roads))
+    assert f'"{road[end]}"' in warnings, f"no warning of {road[end]!r}"
+
+
+for seed in range(150):
+    rng = random.Random(seed)
+    region = model.draw_region(rng)
+    try:
+        check_lookalikes(rng, region)
+        if region.roads:
+            check_slip(rng, region)
+    except Exception:
+        print(f"seed {seed}: {region}", file=sys.stderr)
+        raise
