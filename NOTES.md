@@ -40,6 +40,7 @@
   them inside it is one space, an accent may be typed apart from its letter, and invisible marks for
   line breaks and direction are ignored. Capitals, accents and punctuation still count.
 - A village or a site that no road names gets a warning, and is still planned for.
+- A junction that doesn't join two other places gets a warning, since it may be a misspelled name.
 - Column names may be in any case and order, and other columns are ignored.
 - These are refused: a missing column, two columns with the same name, a list with no villages or no
   sites, a name that's blank or listed twice, a negative number, commitments that cost more than the

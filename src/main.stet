@@ -100,6 +100,10 @@ fn run(options: Options) {
   }
 
   input = read_survey(options)
+  for junction in input.dead_ends() {
+    Log.line("depots: warning: a road ends at {junction}, which isn't a village or a site")
+  }
+
   for place in input.places_without_roads() {
     Log.line("depots: warning: no road leads to {place}")
   }

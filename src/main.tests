@@ -86,8 +86,12 @@ test "warns once about each place that's on no road, and still plans" with scena
     write_file("sites.csv", "name,cost,committed\nLa Baie,1,no\nWest,1,no\nEst,1,no\n")
     outcome = run_command(usual)
     expect outcome.exit_code == 0 and outcome.stdout.contains("La Baie     200  La Baie     0.00")
-    expect outcome.stderr
-      == "depots: warning: no road leads to \"La Baie\"\ndepots: warning: no road leads to Est\n"
+    expect outcome.stderr == """
+      depots: warning: a road ends at East, which isn't a village or a site
+      depots: warning: no road leads to "La Baie"
+      depots: warning: no road leads to Est
+
+      """
   })
 }
 

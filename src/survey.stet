@@ -81,8 +81,27 @@ pub fn Survey.longest_possible_trip(self) -> Minutes { @roads.sum(road => road.m
 // The villages and sites that no road names. Each is either cut off or misspelled.
 pub fn Survey.places_without_roads(self) -> List<Name> {
   on_roads = Set.of(@roads.map(road => road.from) + @roads.map(road => road.to))
-  places = Set.of(@villages.map(village => village.name) + @sites.map(site => site.name))
-  places.keys().filter(name => not on_roads.has(name))
+  @places().keys().filter(name => not on_roads.has(name))
+}
+
+// The junctions that don't join two other places. No trip can use one, so it may be misspelled.
+pub fn Survey.dead_ends(self) -> List<Name> {
+  var neighbors = Map<Name, Set<Name>>()
+  for road in @roads {
+    for (end, other) in [(road.from, road.to), (road.to, road.from)] {
+      edit joined = neighbors.get_or_insert(end, Set())
+      if other != end { joined.add(other) }
+    }
+  }
+
+  places = @places()
+  neighbors.filter_map((name, joined) => {
+    if joined.size < 2 and not places.has(name) { name } else { none }
+  })
+}
+
+fn Survey.places(self) -> Set<Name> {
+  Set.of(@villages.map(village => village.name) + @sites.map(site => site.name))
 }
 
 pub fn read_villages(text: Str) -> List<Village> {

@@ -15,10 +15,16 @@ COUNT = int(sys.argv[1]) if len(sys.argv) > 1 else 300
 
 
 def warnings_for(region):
-    on_roads = {place for road in region.roads for place in road[:2]}
+    on_roads = dict.fromkeys(place for road in region.roads for place in road[:2])
     places = dict.fromkeys(region.villages + region.sites)
-    cut_off = [name for name in places if name not in on_roads]
-    return [f'depots: warning: no road leads to "{name}"' for name in cut_off]
+    links = {frozenset(road[:2]) for road in region.roads if road[0] != road[1]}
+    warnings = [
+        f'a road ends at "{name}", which isn\'t a village or a site'
+        for name in on_roads
+        if name not in places and sum(name in link for link in links) < 2
+    ]
+    warnings += [f'no road leads to "{name}"' for name in places if name not in on_roads]
+    return [f"depots: warning: {warning}" for warning in warnings]
 
 
 def one_move_away(region, depots):
