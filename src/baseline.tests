@@ -1,3 +1,4 @@
+import sim
 import ./survey { Road, Site, Village }
 
 fn ferry() -> Survey {
@@ -46,6 +47,18 @@ test "impossible times are refused" {
     OldModule.plan.answer_next(Answer { times, chosen: [0] })
     expect compute(ferry()) fails OldModuleFailed { reason: "its travel times don't fit the lists" }
   }
+}
+
+// When Python's process dies, the call to it panics.
+type DeadPython {}
+
+DeadPython is OldModule {
+  fn plan(self, _question: Question) -> Answer { panic("the library's process ended") }
+}
+
+test "it's reported if Python's process dies" with OldModule = DeadPython {} {
+  sim.allow_panics(1)
+  expect compute(ferry()) fails OldModuleFailed { reason: "it ended without an answer" }
 }
 
 test "an exception in Python is reported" {

@@ -9,6 +9,13 @@ import model
 
 def run_program(region):
     """Returns what the program prints, and its warnings. It has to succeed."""
+    outcome = subprocess.run(command_for(region), capture_output=True, encoding="utf-8")
+    assert outcome.returncode == 0, outcome.stderr
+    return outcome.stdout, outcome.stderr
+
+
+def command_for(region):
+    """Writes the region's three files, and returns the command line that plans it."""
     sites = [
         (name, decimal(cost), "yes" if site in region.committed else "no")
         for site, (name, cost) in enumerate(zip(region.sites, region.costs))
@@ -19,9 +26,7 @@ def run_program(region):
     command += write_csv("villages", ["name", "population"], zip(region.villages, region.people))
     command += write_csv("sites", ["name", "cost", "committed"], sites)
     command += write_csv("roads", ["from", "to", "minutes"], roads)
-    outcome = subprocess.run(command, capture_output=True, encoding="utf-8")
-    assert outcome.returncode == 0, outcome.stderr
-    return outcome.stdout, outcome.stderr
+    return command
 
 
 def write_csv(name, header, rows):
