@@ -1,4 +1,6 @@
 // Gets the travel times and the old plan from the Python module, and checks what comes back.
+import glue
+import tasks
 import ./old_module { Answer, OldModule, Question }
 import ./region { Region }
 import ./survey { Minutes, Survey, TravelTime }
@@ -11,15 +13,19 @@ pub type Baseline { pub readonly region: Region, pub readonly old_depots: List<S
 pub data OldModuleFailed { reason: Text }
 
 pub fn compute(survey: Survey) -> Baseline {
-  claim OldModule.plan.calls.size == 1
+  claim OldModule.plan.calls.size <= 1
   claim before OldModule.plan(question) { asks_about(question, survey) }
   claim if succeeds { has_lists(result.region, survey) }
   claim if succeeds {
     any OldModule.plan returned answer { is_answer(result.region, result.old_depots, answer) }
   }
 
-  answer = OldModule.plan(question_for(survey)) catch e {
-    fail OldModuleFailed { reason: e.message }
+  // The call panics if Python's process dies, or if its answer doesn't fit the type.
+  answer = tasks.isolated(() => OldModule.plan(question_for(survey))) catch e {
+    fail match e {
+      glue.LibraryError(error) => OldModuleFailed { reason: error.message }
+      tasks.StopReport(_) => OldModuleFailed { reason: "it ended without an answer" }
+    }
   }
 
   times = checked_times(survey, answer.times)
