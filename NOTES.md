@@ -2,9 +2,15 @@
 
 ## Open questions about the spec
 - **Is a plan that no single exchange improves good enough?** Taken as yes, since the spec asks for
-  exchanges. But when costs differ, the best plan can give a backup to far more people: to another
-  41% of one drawn district (README.md has the figures). Trying every plan would close that gap
-  for a district of about 20 sites, but would be a different design.
+  exchanges. But when costs differ, the best plan can give a backup to far more people: to everyone
+  in place of nobody, where one dear hub takes the whole budget (README.md has that case, and
+  figures). Trying every plan would close that gap for a district of about 20 sites, but would be a
+  different design.
+- **May the new plan take away a village's only depot, if that's beyond the limit?** Taken as yes,
+  since the spec only protects coverage within it. With a limit of 30 minutes, an island of 900
+  people loses the depot that's 31 minutes away, and has none, so that a town of 1,000 gets a backup.
+  The report shows it, but there's no warning. The alternative is to protect every village that the
+  old plan gave a road to a depot, which would leave fewer people with a backup.
 - **Is the budget money, or a number of depots?** Taken as money: each site has a cost. With every
   cost set to 1, it's a number of depots.
 - **What comes first when the budget can't give everyone two depots within the limit?** Taken from
@@ -14,6 +20,12 @@
 - **What did the old module mean by "helps most"?** Taken as the most people brought within the
   limit, then the most given any road to a depot, then the most travel time saved. Cost only decides
   whether a site still fits.
+- **Are "Anse" and "anse" the same place?** Taken as no. A name that's misspelled on one road gets a
+  warning, but the same slip on roads to two places makes a junction, and gets none. Ignoring
+  capitals would catch some of those, and a list of the junctions would catch them all.
+- **Is 4.000 four, or four thousand?** Taken as four, since zeros after two decimal places are
+  ignored. A list that marks its thousands with points would get a plan that's far over the real
+  budget. The alternative is to refuse any number with three decimal places.
 
 ## Rules that must always hold
 1. The chosen sites never cost more than the budget.
@@ -30,8 +42,7 @@
 ## Other rules
 - A trip of exactly the limit is within it.
 - A village with no people keeps the coverage that the old plan gave it, but wins no depot.
-- A village that the old plan left beyond the limit isn't protected. Its trip may get longer, and if
-  it's on an island, it may be left with no road to any depot.
+- A village that the old plan left beyond the limit isn't protected. Its trip may get longer.
 - Of two depots that are equally near, the one that's listed first is the primary.
 - Losing a depot closes no road, and a depot can serve any number of people.
 - Money is left unspent if no site would help. A depot that isn't committed is closed if that

@@ -45,9 +45,11 @@ The report begins like this, and all of it is in example/report.txt.
 | `--budget` | The most that the sites may cost, committed ones included. To limit the number of depots instead, give each site a cost of 1 |
 | `--limit` | The longest trip, in minutes, that counts as within reach |
 
-A site with a village's name is in that village. Any other name on a road is a junction. Costs and
-minutes have up to two decimal places. The exit code is 2 for bad input, 1 if the Python module
-fails, and 3 if the report can't be written.
+A site with a village's name is in that village. Any other name on a road is a junction. Read the
+warnings, which point to names that may be misspelled: a village or a site that's on no road, and a
+junction that leads nowhere. Costs and minutes have up to two decimal places, and no mark between
+thousands. The exit code is 2 for bad input, 1 if the Python module fails, and 3 if the report can't
+be written.
 
 ## How it chooses
 The best plan has the most people within the limit whichever depot is lost. Ties go to the most
@@ -71,9 +73,14 @@ best plan gives a backup within the limit.
 | From 2 to 6 | New | 55 of 80 | 2.0% | 41.0% |
 
 In that worst district the search kept the old plan, while the best one closes two of its depots and
-opens four sites. These figures aren't a bound, and another district may do worse. To repeat them:
+opens four sites. To repeat these figures:
 
     stet build && (cd tmp && PROGRAM=./main ../test/search_quality.py)
+
+They aren't a bound, and the miss can be 100%. Say that a hub reaches three villages and costs the
+whole budget, which would also pay for two small sites in each village. Both plans keep the hub, and
+nobody has a backup, since no two small sites can replace it. If a plan rests on one dear site, run
+it again without that site, and compare the reports.
 
 2,500 villages and 250 sites take about 3 seconds. 10,000 villages and 1,000 sites take about two
 minutes and 650 MB, and more than half of that time is Python's.
@@ -116,6 +123,8 @@ If one of these checks fails, no plan is printed.
 | What | How | Where |
 |-|-|-|
 | Reading the files, and refusing bad ones | Hand-made cases | src/survey.tests, src/main.tests |
+| That names which look the same are one place, and that a slip on one road gets a warning | On 150 drawn regions | src/name.tests, test/spellings.py |
+| The exit codes, as when Python raises an exception or is killed | Hand-made cases | src/main.tests, test/run.sh, test/killed_python.py |
 | That Python's times are the quickest routes, and that it adds the site that helps most | Against a plain model, on 5,000 drawn networks with junctions, islands, repeated roads and roads of no minutes | test/legacy.py |
 | That good input gets a report, and the report's text, totals and warnings | Every cell against that model, on 300 such regions with fractional costs and times, and one of 2,500 villages | test/drawn_regions.py, test/large_region.py |
 | Which move the search makes, and that it replaces one depot with two when it should | Against a search that builds every plan that it considers | src/search.tests |
