@@ -6,15 +6,21 @@ import ./old_module { Answer, OldModule }
 const lists = "--villages villages.csv --sites sites.csv --roads roads.csv"
 const usual = "{lists} --budget 2 --limit 30"
 
+// Each list is given without its header.
+fn with_lists(villages: Str, sites: Str, roads: Str, scene: fn()) {
+  files = [
+    ("villages.csv", "name,population\n{villages}"),
+    ("sites.csv", "name,cost,committed\n{sites}"),
+    ("roads.csv", "from,to,minutes\n{roads}"),
+  ]
+  scenarios.run(main, autostart: false, files: files.map(x => (x.0, x.1.bytes)), scene)
+}
+
 // One road: West - Anse - Middle - Baie - East. The middle site is 20 minutes from each village,
 // and each of the others is 5 minutes from one of them and 45 from the other.
 fn with_coast_road(scene: fn()) {
-  files = [
-    ("villages.csv", "name,population\nAnse,300\nBaie,200\n"),
-    ("sites.csv", "name,cost,committed\nWest,1,no\nMiddle,1,no\nEast,1,no\n"),
-    ("roads.csv", "from,to,minutes\nWest,Anse,5\nAnse,Middle,20\nMiddle,Baie,20\nBaie,East,5\n"),
-  ]
-  scenarios.run(main, autostart: false, files: files.map(x => (x.0, x.1.bytes)), scene)
+  roads = "West,Anse,5\nAnse,Middle,20\nMiddle,Baie,20\nBaie,East,5\n"
+  with_lists("Anse,300\nBaie,200\n", "West,1,no\nMiddle,1,no\nEast,1,no\n", roads, scene)
 }
 
 fn refused(message: Str) -> CommandResult {
@@ -58,6 +64,97 @@ test "compares the old plan with the new one" with scenarios {
     """
   with_coast_road(() => {
     expect run_command("{lists} --budget 2 --limit 45") == CommandResult { stdout: expected }
+  })
+}
+
+const town_and_island = "Town,1000\nIsland,900\n"
+
+test "an island keeps its only depot, though that's beyond the limit" with scenarios {
+  expected = """
+    1,900 people in 2 villages, a budget of 2.00 and a limit of 30 minutes
+
+                                      Old plan   New plan
+    Depots                                   2          2
+    Cost                                  2.00       2.00
+    People within the limit              1,000      1,000
+      whichever depot is lost                0          0
+    Person-minutes to the primary    27,900.00  27,900.00
+      average minutes                    14.68      14.68
+      people left out, with no road          0          0
+    Person-minutes to the backup          0.00       0.00
+      average minutes                        -          -
+      people left out, with no road      1,900      1,900
+
+    Sites
+    Site   Cost  Old plan  New plan
+    Town   1.00  open      open
+    Jetty  1.00  open      open
+
+    Assignments under the old plan
+    Village  People  Primary  Minutes  Backup  Minutes  Within the limit
+    Town      1,000  Town        0.00  -             -  primary only
+    Island      900  Jetty      31.00  -             -  neither
+
+    Assignments under the new plan
+    Village  People  Primary  Minutes  Backup  Minutes  Within the limit
+    Town      1,000  Town        0.00  -             -  primary only
+    Island      900  Jetty      31.00  -             -  neither
+
+    """
+  sites = "Town,1,no\nMill,1,no\nJetty,1,no\n"
+  with_lists(town_and_island, sites, "Town,Mill,10\nIsland,Jetty,31\n", () => {
+    expect run_command(usual) == CommandResult { stdout: expected }
+
+    var many_sites = "name,cost,committed\nTown,1,no\nJetty,1,no\n"
+    var roads = "from,to,minutes\nIsland,Jetty,31\n"
+    for barn in 1..=19 {
+      many_sites.add("Barn {barn},1,no\n")
+      roads.add("Town,Barn {barn},{barn}\n")
+    }
+
+    write_file("sites.csv", many_sites)
+    write_file("roads.csv", roads)
+    expect run_command(usual) == CommandResult { stdout: expected }
+  })
+}
+
+test "an island's trip may get longer, if it was beyond the limit" with scenarios {
+  expected = """
+    1,900 people in 2 villages, a budget of 3.00 and a limit of 30 minutes
+
+                                      Old plan   New plan
+    Depots                                   2          3
+    Cost                                  3.00       3.00
+    People within the limit              1,000      1,000
+      whichever depot is lost                0      1,000
+    Person-minutes to the primary    27,900.00  45,000.00
+      average minutes                    14.68      23.68
+      people left out, with no road          0          0
+    Person-minutes to the backup          0.00  10,000.00
+      average minutes                        -      10.00
+      people left out, with no road      1,900        900
+
+    Sites
+    Site   Cost  Old plan  New plan
+    Town   1.00  open      open
+    Mill   1.00  -         open
+    Jetty  2.00  open      -
+    Point  1.00  -         open
+
+    Assignments under the old plan
+    Village  People  Primary  Minutes  Backup  Minutes  Within the limit
+    Town      1,000  Town        0.00  -             -  primary only
+    Island      900  Jetty      31.00  -             -  neither
+
+    Assignments under the new plan
+    Village  People  Primary  Minutes  Backup  Minutes  Within the limit
+    Town      1,000  Town        0.00  Mill      10.00  both
+    Island      900  Point      50.00  -             -  neither
+
+    """
+  sites = "Town,1,no\nMill,1,no\nJetty,2,no\nPoint,1,no\n"
+  with_lists(town_and_island, sites, "Town,Mill,10\nIsland,Jetty,31\nIsland,Point,50\n", () => {
+    expect run_command("{lists} --budget 3 --limit 30") == CommandResult { stdout: expected }
   })
 }
 
