@@ -22,6 +22,11 @@ pub spec fn Region.covers(self, depots: [Size], village: Int) -> Bool {
   any depot in depots { @time(depot, village) is some(minutes) and minutes <= @limit }
 }
 
+// Whether the village has a road to one of the depots, however long the trip.
+pub spec fn Region.connects(self, depots: [Size], village: Int) -> Bool {
+  any depot in depots { @time(depot, village) is not none }
+}
+
 // Whether the village is covered, and still is after any one depot is lost.
 pub spec fn Region.is_safe(self, depots: [Size], village: Int) -> Bool {
   @covers(depots, village) and every lost in depots {
@@ -62,6 +67,20 @@ pub spec fn Region.keeps_coverage(self, depots: [Size], old_depots: [Size]) -> B
   every village in 0..@villages.size {
     if @covers(old_depots, village) { @covers(depots, village) }
   }
+}
+
+pub spec fn Region.cuts_nobody_off(self, depots: [Size], old_depots: [Size]) -> Bool {
+  every village in 0..@villages.size {
+    if @connects(old_depots, village) { @connects(depots, village) }
+  }
+}
+
+// The four rules for a new plan's sites.
+pub spec fn Region.keeps_rules(self, depots: [Size], old_depots: [Size]) -> Bool {
+  @fits_budget(depots)
+    and @keeps_commitments(depots)
+    and @keeps_coverage(depots, old_depots)
+    and @cuts_nobody_off(depots, old_depots)
 }
 
 pub fn Region.population(self) -> Int { @villages.sum(village => village.population) }

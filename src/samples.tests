@@ -54,6 +54,26 @@ pub fn region_with_dear_sites(seed: u32) -> Frozen<Region> {
   region(populations, times, budget: Money(5 + rng.below(6)), costs: costs)
 }
 
+// Three islands with no roads between them, where most trips are beyond the limit.
+pub fn region_with_islands(seed: u32) -> Frozen<Region> {
+  var rng = random.new(seed)
+  populations = List.filled_by(3 + rng.below(4), _ => Population(rng.below(4)))
+
+  var costs = List<Cost>(), times = List<List<TravelTime?>>()
+  for site in 0..8 {
+    costs.push(Money(1 + rng.below(3)))
+
+    var row = List<TravelTime?>()
+    for village, _ in populations {
+      row.push(if village % 3 == site % 3 { Minutes(10 * (2 + rng.below(5))) } else { none })
+    }
+
+    times.push(row)
+  }
+
+  region(populations, times, budget: Money(3 + rng.below(5)), costs: costs)
+}
+
 // A region with a limit of 30 minutes, where each site costs 1 unless there are costs.
 pub fn region(
   populations: List<Population>,

@@ -30,14 +30,11 @@ pub fn improve(old_plan: Plan) -> Plan {
   }
 }
 
-// The spec's three rules for the chosen sites.
 pub spec fn is_allowed(plan: Plan, old_plan: Plan) -> Bool {
-  is_partial(plan, old_plan)
-    and plan.region.fits_budget(plan.depots)
-    and plan.region.keeps_coverage(plan.depots, old_plan.depots)
+  identical(plan.region, old_plan.region) and plan.region.keeps_rules(plan.depots, old_plan.depots)
 }
 
-// Whether no plan that keeps those rules, and is one opening, closing or exchange away, is better.
+// Whether no plan that keeps the rules, and is one opening, closing or exchange away, is better.
 pub spec fn is_local_best(plan: Plan, old_plan: Plan) -> Bool {
   no_exchange_beats(rank_of(plan), plan.depots, plan, old_plan) and every depot in plan.depots {
     no_exchange_beats(rank_of(plan), plan.depots.filter(other => other != depot), plan, old_plan)
@@ -51,11 +48,9 @@ spec fn no_exchange_beats(best: Rank, rest: [Size], current: Plan, old_plan: Pla
   }
 }
 
-// Whether the depots keep the three rules, and have a better rank than `best`.
+// Whether the depots keep the rules, and have a better rank than `best`.
 spec fn beats(depots: [Size], best: Rank, old_plan: Plan) -> Bool {
-  old_plan.region.fits_budget(depots)
-    and old_plan.region.keeps_commitments(depots)
-    and old_plan.region.keeps_coverage(depots, old_plan.depots)
+  old_plan.region.keeps_rules(depots, old_plan.depots)
     and priorities.rank(old_plan.region, depots) < best
 }
 

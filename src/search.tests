@@ -112,18 +112,25 @@ fn model_rank(region: Region, depots: [Size]) -> List<Int> {
   rank
 }
 
+// How many villages have lost their coverage, or their last road to a depot.
+fn model_dropped(region: Region, depots: [Size], old_depots: [Size]) -> Int {
+  var dropped = 0
+  for at, _ in region.villages {
+    is_uncovered = model_covers(region, old_depots, at) and not model_covers(region, depots, at)
+    had_road = not model_times(region, old_depots, at).is_empty()
+    if is_uncovered or (had_road and model_times(region, depots, at).is_empty()) { dropped += 1 }
+  }
+
+  dropped
+}
+
 fn model_allows(region: Region, depots: [Size], old_depots: [Size]) -> Bool {
   for at, site in region.sites {
     if site.is_committed and not depots.has(at) { return false }
   }
 
-  for at, _ in region.villages {
-    if model_covers(region, old_depots, at) and not model_covers(region, depots, at) {
-      return false
-    }
-  }
-
-  model_cost(region, depots) <= region.budget.units
+  model_dropped(region, depots, old_depots) == 0
+    and model_cost(region, depots) <= region.budget.units
 }
 
 fn every_set_of_sites(region: Region) -> List<List<Size>> {
@@ -137,10 +144,15 @@ fn is_one_move(from: [Size], to: [Size]) -> Bool {
 }
 
 test "from any start, the result keeps the rules and no single move beats it" (seed: u32) {
-  region = samples.random_region(seed)
+  check_local_best(samples.random_region(seed), seed)
+  check_local_best(samples.region_with_islands(seed), seed)
+}
+
+fn check_local_best(region: Frozen<Region>, seed: u32) {
   sets = every_set_of_sites(region)
   var rng = random.new(seed)
-  old_depots = try rng.choice(sets.filter(depots => model_allows(region, depots, [])))
+  old_depots = rng.choice(sets.filter(depots => model_allows(region, depots, [])))
+    else panic("the commitments fit the budget")
 
   found = improved(region, old_depots)
   expect sets.has(found) and model_allows(region, found, old_depots)
@@ -187,16 +199,9 @@ fn model_splits(region: Region, depots: [Size], old_depots: [Size]) -> List<List
   moves
 }
 
-// How many villages have lost their coverage, and then the rank without the cost.
+// How many villages are dropped, and then the rank without the cost.
 fn model_promise(region: Region, depots: [Size], old_depots: [Size]) -> List<Int> {
-  var dropped = 0
-  for at, _ in region.villages {
-    if model_covers(region, old_depots, at) and not model_covers(region, depots, at) {
-      dropped += 1
-    }
-  }
-
-  [dropped] + model_rank(region, depots)[..6]
+  [model_dropped(region, depots, old_depots)] + model_rank(region, depots)[..6]
 }
 
 fn model_best(
@@ -235,6 +240,7 @@ fn compare_with_model(region: Frozen<Region>, seed: u32) -> Int {
 test "the search ends where a model that builds every plan does" (seed: u32) {
   _ = compare_with_model(samples.random_region(seed), seed)
   _ = compare_with_model(samples.region_with_dear_sites(seed), seed)
+  _ = compare_with_model(samples.region_with_islands(seed), seed)
 }
 
 test "it also does in many regions where a depot is replaced with two" {

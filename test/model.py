@@ -116,9 +116,14 @@ def covered(region, times, depots):
     }
 
 
+def connected(region, times, depots):
+    return {village for village in range(len(region.villages)) if trips(times, depots, village)}
+
+
 def keeps_rules(region, times, depots, old_depots):
     return (
         cost(region, depots) <= region.budget
         and set(region.committed) <= set(depots)
         and covered(region, times, old_depots) <= covered(region, times, depots)
+        and connected(region, times, old_depots) <= connected(region, times, depots)
     )
