@@ -6,11 +6,6 @@
   in place of nobody, where one dear hub takes the whole budget (README.md has that case, and
   figures). Trying every plan would close that gap for a district of about 20 sites, but would be a
   different design.
-- **May the new plan take away a village's only depot, if that's beyond the limit?** Taken as yes,
-  since the spec only protects coverage within it. With a limit of 30 minutes, an island of 900
-  people loses the depot that's 31 minutes away, and has none, so that a town of 1,000 gets a backup.
-  The report shows it, but there's no warning. The alternative is to protect every village that the
-  old plan gave a road to a depot, which would leave fewer people with a backup.
 - **Is the budget money, or a number of depots?** Taken as money: each site has a cost. With every
   cost set to 1, it's a number of depots.
 - **What comes first when the budget can't give everyone two depots within the limit?** Taken from
@@ -38,11 +33,13 @@
    single opening, closing or exchange that keeps these rules would improve it.
 8. No plan lists a site twice.
 9. The report is about the lists that were read, and its times and its old plan are Python's.
+10. No village that could reach a depot under the old plan is left unable to reach any.
 
 ## Other rules
 - A trip of exactly the limit is within it.
-- A village with no people keeps the coverage that the old plan gave it, but wins no depot.
-- A village that the old plan left beyond the limit isn't protected. Its trip may get longer.
+- A village with no people keeps the coverage, or the road to a depot, that the old plan gave it,
+  but wins no more.
+- A village that the old plan left beyond the limit may get another depot, and a longer trip.
 - Of two depots that are equally near, the one that's listed first is the primary.
 - Losing a depot closes no road, and a depot can serve any number of people.
 - Money is left unspent if no site would help. A depot that isn't committed is closed if that

@@ -97,6 +97,8 @@ Whenever there's a report, this is true of the two plans that it's made from.
 **The rules, going by those times**
 - Both plans fit the budget, include every committed site, and list no site twice.
 - Every village that the old plan covers within the limit is still covered.
+- Every village that has a road to a depot under the old plan still has one, even if nobody lives
+  there. It may be another depot, and a trip that was beyond the limit may get longer.
 - In both plans, a village's primary is its nearest open depot. Its backup is the next nearest, and
   is always a different depot. It only lacks one if there's no such depot with a road to it. A tie
   goes to the site that's listed first.

@@ -126,3 +126,9 @@ pub fn Plan.covers(self, village: Size) -> Bool {
 
   is_within(@assignments[village].primary, @region.limit)
 }
+
+pub fn Plan.connects(self, village: Size) -> Bool {
+  claim result == @region.connects(@depots, village)
+
+  @assignments[village].primary is not none
+}

@@ -85,10 +85,6 @@ pub spec fn Region.keeps_rules(self, depots: [Size], old_depots: [Size]) -> Bool
 
 pub fn Region.population(self) -> Int { @villages.sum(village => village.population) }
 
-pub fn Region.reaches(self, site: Size, village: Size) -> Bool {
-  @times[site][village] is some(minutes) and minutes <= @limit
-}
-
 pub fn Region.cost(self, depots: [Size]) -> Money {
   claim result.units == depots.sum(site => @price(site))
 

@@ -9,8 +9,7 @@ import ./survey { Money }
 
 // Makes the best allowed move again and again, until none helps. A move opens a site, closes one,
 // or does both, and when none of those helps, it may replace one depot with two sites. It has to
-// fit the budget, leave the committed sites open, and keep covering every village that the old plan
-// covers.
+// fit the budget, leave the committed sites open, and drop no village.
 pub fn improve(old_plan: Plan) -> Plan {
   proved require old_plan.region.fits_budget(old_plan.depots)
   proved require old_plan.region.keeps_commitments(old_plan.depots)
@@ -158,15 +157,8 @@ fn try_exchanges(
       not beats(rest.depots + [tried.site], rank_of(best.plan), old_plan)
     }
 
-    prove if old_plan.region.keeps_coverage(rest.depots + [opening.site], old_plan.depots) {
-      every village in dropped {
-        rest.region.time(opening.site, village) is some(minutes) and minutes <= rest.region.limit
-      }
-    }
+    if not completes(rest, opening.site, dropped, old_plan) { continue }
 
-    if not completes(rest, opening.site, dropped) { continue }
-
-    prove old_plan.region.keeps_coverage(rest.depots + [opening.site], old_plan.depots)
     score = exchange_score(opening, rest, current, moved)
     cost = rest.cost() + rest.region.sites[opening.site].cost
     prove as_rank(score, cost) == priorities.rank(old_plan.region, rest.depots + [opening.site])
@@ -188,7 +180,7 @@ fn try_split(edit best: Candidate, rest: Plan, current: Plan, openings: [Opening
   for opening in openings {
     invariant is_allowed(best.plan, old_plan)
 
-    if opening.site != first and completes(half, opening.site, dropped) {
+    if opening.site != first and completes(half, opening.site, dropped, old_plan) {
       best.consider(half.opening(opening.site))
     }
   }
@@ -210,44 +202,40 @@ fn first_of_pair(rest: Plan, current: Plan, openings: [Opening], old_plan: Plan)
 
   affordable = openings.filter(opening => region.sites[opening.site].cost <= room)
   affordable.min_by(opening => {
-    still_dropped = dropped.count(village => not region.reaches(opening.site, village))
+    still_dropped = dropped.count(village => not wins_back(opening.site, village, old_plan))
     (still_dropped, exchange_score(opening, rest, current, moved))
   })?.site
 }
 
-// Whether the plan can afford the site, and the site reaches all of the plan's dropped villages.
-fn completes(plan: Plan, site: Size, dropped: [Size]) -> Bool {
-  claim result
-    == (plan.region.fits_budget(plan.depots + [site]) and every village in dropped {
-      plan.region.time(site, village) is some(minutes) and minutes <= plan.region.limit
-    })
-
-  claim if result {
-    every village in dropped { plan.region.covers(plan.depots + [site], village) }
-  }
+// Whether the plan can afford the site, and the site wins back all of the plan's dropped villages.
+fn completes(plan: Plan, site: Size, dropped: [Size], old_plan: Plan) -> Bool {
+  proved require is_partial(plan, old_plan) and are_dropped(dropped, plan.depots, old_plan)
+  claim result == old_plan.region.keeps_rules(plan.depots + [site], old_plan.depots)
 
   plan.cost() + plan.region.sites[site].cost <= plan.region.budget
-    and dropped.all(village => plan.region.reaches(site, village))
+    and dropped.all(village => wins_back(site, village, old_plan))
 }
 
-// The villages that the old plan covers and this one doesn't.
+// Whether opening the site would give a dropped village what it had under the old plan.
+fn wins_back(site: Size, village: Size, old_plan: Plan) -> Bool {
+  minutes = old_plan.region.times[site][village] else return false
+  minutes <= old_plan.region.limit or not old_plan.covers(village)
+}
+
+// The villages that have lost the old plan's coverage, or their last road to a depot.
 fn dropped_villages(plan: Plan, old_plan: Plan) -> List<Size> {
   proved require identical(plan.region, old_plan.region)
-  claim every village in 0..plan.region.villages.size {
-    if plan.region.covers(old_plan.depots, village) {
-      plan.region.covers(plan.depots, village) or result.has(village)
-    }
+  claim are_dropped(result, plan.depots, old_plan)
+  claim result.is_empty()
+      == (plan.region.keeps_coverage(plan.depots, old_plan.depots)
+        and plan.region.cuts_nobody_off(plan.depots, old_plan.depots)) by {
+    if result.first() is some(village) { prove is_dropped(village, plan.depots, old_plan) }
   }
 
-  claim result.is_empty() == plan.region.keeps_coverage(plan.depots, old_plan.depots) by {
-    if result.first() is some(village) { prove not plan.region.covers(plan.depots, village) }
-  }
-
-  claim every village in result {
-    plan.region.covers(old_plan.depots, village) and not plan.region.covers(plan.depots, village)
-  }
-
-  villages_where(plan, village => old_plan.covers(village) and not plan.covers(village))
+  villages_where(plan, village => {
+    (old_plan.covers(village) and not plan.covers(village))
+      or (old_plan.connects(village) and not plan.connects(village))
+  })
 }
 
 // The villages that relied on the depot that `rest` has closed.

@@ -34,6 +34,11 @@ test "doesn't abandon a hamlet to give a town a backup, even if nobody lives the
   expect improved(region, [0, 2]) == [0, 2]
 }
 
+test "doesn't cut off an island that's beyond the limit, even if nobody lives there now" {
+  region = samples.region([1000, each(0, 900)], [[0, none], [10, none], [none, 31]], budget: 2)
+  expect improved(region, [0, 2]) == [0, 2]
+}
+
 test "closes a depot that nobody relies on" {
   expect improved(samples.region([5], [[30], [20], [10]], budget: 3), [0, 1, 2]) == [1, 2]
 }

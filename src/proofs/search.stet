@@ -32,6 +32,19 @@ spec fn can_try(openings: [Opening], rest: Plan, current: Plan) -> Bool {
     and every opening in openings { not rest.depots.has(opening.site) }
 }
 
+spec fn are_dropped(dropped: [Size], depots: [Size], old_plan: Plan) -> Bool {
+  (every village in dropped { is_dropped(village, depots, old_plan) })
+    and every village in 0..old_plan.region.villages.size {
+      if is_dropped(village, depots, old_plan) { dropped.has(village) }
+    }
+}
+
+spec fn is_dropped(village: Int, depots: [Size], old_plan: Plan) -> Bool {
+  region = old_plan.region
+  (region.covers(old_plan.depots, village) and not region.covers(depots, village))
+    or (region.connects(old_plan.depots, village) and not region.connects(depots, village))
+}
+
 spec fn are_moved(moved: [Size], rest: Plan, current: Plan) -> Bool {
   moved == range_list(0, rest.assignments.size).filter(village => is_moved(village, rest, current))
 }
