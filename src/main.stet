@@ -3,6 +3,7 @@ import cli
 import io
 import system
 import ./baseline
+import ./choice
 import ./old_module { OldModule }
 import ./plan { Plan }
 import ./priorities { rank_of }
@@ -99,6 +100,12 @@ fn run(options: Options) {
       and search.is_local_best(second, first)
   }
 
+  claim before report.compare(first, second) {
+    if first.region.sites.count(site => not site.is_committed) <= 20 {
+      choice.is_best(second, first)
+    }
+  }
+
   input = read_survey(options)
   for junction in input.dead_ends() {
     Log.line("depots: warning: a road ends at {junction}, which isn't a village or a site")
@@ -113,7 +120,7 @@ fn run(options: Options) {
   }
 
   old_plan = Plan.new(Frozen.of(start.region), start.old_depots)
-  output = report.compare(old_plan, search.improve(old_plan))
+  output = report.compare(old_plan, choice.new_plan(old_plan))
   io.with_stdout(add => add(output)) catch e {
     fail Failure { cause: :lost_output, message: "the output is incomplete: {e}" }
   }

@@ -26,6 +26,20 @@ pub spec fn rank(region: Region, depots: [Size]) -> Rank {
   )
 }
 
+// Whether the depots have a better rank than the others. A tie goes to the fewest depots, and then
+// to those that include the first-listed site at which they differ.
+pub spec fn is_preferred(region: Region, depots: [Size], others: [Size]) -> Bool {
+  ours = (rank(region, depots), depots.size)
+  theirs = (rank(region, others), others.size)
+  ours < theirs or (ours == theirs and opens_first_difference(depots, others))
+}
+
+pub spec fn opens_first_difference(depots: [Size], others: [Size]) -> Bool {
+  any site in depots {
+    not others.has(site) and every earlier in 0..site { depots.has(earlier) == others.has(earlier) }
+  }
+}
+
 pub spec fn total(region: Region, depots: [Size], measure: Measure) -> Int {
   claim result >= 0
 

@@ -1,4 +1,5 @@
 import random
+import ./model { every_set_of_sites, model_allows, model_cost, model_dropped, model_rank }
 import ./region { Region }
 import ./samples
 import ./survey { TravelTime }
@@ -73,75 +74,6 @@ test "the first of a pair leaves money for the second" {
 
 test "opens nothing if nothing is affordable" {
   expect improved(samples.region([5], [[10]], budget: 0.99), []).is_empty()
-}
-
-// A slow model, which works everything out from the table of times.
-
-fn model_times(region: Region, depots: [Size], village: Size) -> List<Int> {
-  depots.filter_map(depot => region.times[depot][village]?.units).sorted()
-}
-
-fn model_covers(region: Region, depots: [Size], village: Size) -> Bool {
-  model_times(region, depots, village).any(time => time <= region.limit.units)
-}
-
-fn model_cost(region: Region, depots: [Size]) -> Int {
-  depots.sum(depot => region.sites[depot].cost.units)
-}
-
-fn model_rank(region: Region, depots: [Size]) -> List<Int> {
-  var rank: List<Int> = [0, 0, 0, 0, 0, 0, model_cost(region, depots)]
-  for at, village in region.villages {
-    is_covered = model_covers(region, depots, at)
-    survives_any_loss = depots.all(lost => {
-      model_covers(region, depots.filter(depot => depot != lost), at)
-    })
-
-    if not (is_covered and survives_any_loss) { rank[0] += village.population }
-    if not is_covered { rank[1] += village.population }
-
-    times = model_times(region, depots, at)
-    if times.size >= 1 {
-      rank[3] += times[0] * village.population
-    } else {
-      rank[2] += village.population
-    }
-
-    if times.size >= 2 {
-      rank[5] += times[1] * village.population
-    } else {
-      rank[4] += village.population
-    }
-  }
-
-  rank
-}
-
-// How many villages have lost their coverage, or their last road to a depot.
-fn model_dropped(region: Region, depots: [Size], old_depots: [Size]) -> Int {
-  var dropped = 0
-  for at, _ in region.villages {
-    is_uncovered = model_covers(region, old_depots, at) and not model_covers(region, depots, at)
-    had_road = not model_times(region, old_depots, at).is_empty()
-    if is_uncovered or (had_road and model_times(region, depots, at).is_empty()) { dropped += 1 }
-  }
-
-  dropped
-}
-
-fn model_allows(region: Region, depots: [Size], old_depots: [Size]) -> Bool {
-  for at, site in region.sites {
-    if site.is_committed and not depots.has(at) { return false }
-  }
-
-  model_dropped(region, depots, old_depots) == 0
-    and model_cost(region, depots) <= region.budget.units
-}
-
-fn every_set_of_sites(region: Region) -> List<List<Size>> {
-  var sets: List<List<Size>> = [[]]
-  for site in 0..region.sites.size { sets.append(sets.map(depots => depots + [Size(site)])) }
-  sets
 }
 
 fn is_one_move(from: [Size], to: [Size]) -> Bool {

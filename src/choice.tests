@@ -1,0 +1,50 @@
+import random
+import ./model { every_set_of_sites, model_allows, model_rank }
+import ./samples
+import ./survey { TravelTime }
+
+fn chosen(region: Frozen<Region>, old_depots: List<Size>) -> List<Size> {
+  new_plan(Plan.new(region, old_depots)).depots.sorted()
+}
+
+test "the old plan wins a tie, though it has more depots and later ones" {
+  region = samples.region([5], [[10], [10], [10], [10]], budget: 0, costs: [0, 0, 0, 0])
+  expect chosen(region, [3, 2, 1]) == [1, 2, 3]
+}
+
+test "but not if it costs a cent more" {
+  region = samples.region([5], [[10], [10], [10]], budget: 3, costs: [1, 1, 1.01])
+  expect chosen(region, [1, 2]) == [0, 1]
+}
+
+test "other ties go to the fewest depots, before the first-listed site" {
+  region = samples.region([5], [[90], [10], [10]], budget: 2, costs: [0, 1, 1])
+  expect chosen(region, [1]) == [1, 2]
+}
+
+test "and then to the first site at which they differ, whatever the later ones are" {
+  times: List<List<TravelTime?>> = [[0, 0, 9, 9], [0, 9, 0, 9], [9, 0, 9, 0], [9, 9, 0, 0]]
+  expect chosen(samples.region([5, 5, 5, 5], times, budget: 2), [1]) == [0, 3]
+}
+
+fn model_choice(region: Region, old_depots: List<Size>) -> List<Size> {
+  allowed = every_set_of_sites(region).filter(depots => model_allows(region, depots, old_depots))
+  allowed.min_by(depots => {
+    are_closed = List.filled_by(region.sites.size, site => not depots.has(site))
+    (model_rank(region, depots), depots != old_depots, depots.size, are_closed)
+  }) else panic("the old plan is allowed")
+}
+
+test "from any start, a district gets the best of all the plans that keep the rules" (seed: u32) {
+  var rng = random.new(seed)
+  regions = [
+    samples.random_region(seed),
+    samples.region_with_dear_sites(seed),
+    samples.region_with_islands(seed),
+  ]
+  for region in regions {
+    starts = every_set_of_sites(region).filter(depots => model_allows(region, depots, []))
+    old_depots = rng.choice(starts) else panic("the commitments fit the budget")
+    expect chosen(region, old_depots) == model_choice(region, old_depots)
+  }
+}

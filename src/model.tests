@@ -1,0 +1,69 @@
+// A slow model, which works everything out from the table of times.
+import ./region { Region }
+
+fn model_times(region: Region, depots: [Size], village: Size) -> List<Int> {
+  depots.filter_map(depot => region.times[depot][village]?.units).sorted()
+}
+
+fn model_covers(region: Region, depots: [Size], village: Size) -> Bool {
+  model_times(region, depots, village).any(time => time <= region.limit.units)
+}
+
+pub fn model_cost(region: Region, depots: [Size]) -> Int {
+  depots.sum(depot => region.sites[depot].cost.units)
+}
+
+pub fn model_rank(region: Region, depots: [Size]) -> List<Int> {
+  var rank: List<Int> = [0, 0, 0, 0, 0, 0, model_cost(region, depots)]
+  for at, village in region.villages {
+    is_covered = model_covers(region, depots, at)
+    survives_any_loss = depots.all(lost => {
+      model_covers(region, depots.filter(depot => depot != lost), at)
+    })
+
+    if not (is_covered and survives_any_loss) { rank[0] += village.population }
+    if not is_covered { rank[1] += village.population }
+
+    times = model_times(region, depots, at)
+    if times.size >= 1 {
+      rank[3] += times[0] * village.population
+    } else {
+      rank[2] += village.population
+    }
+
+    if times.size >= 2 {
+      rank[5] += times[1] * village.population
+    } else {
+      rank[4] += village.population
+    }
+  }
+
+  rank
+}
+
+// How many villages have lost their coverage, or their last road to a depot.
+pub fn model_dropped(region: Region, depots: [Size], old_depots: [Size]) -> Int {
+  var dropped = 0
+  for at, _ in region.villages {
+    is_uncovered = model_covers(region, old_depots, at) and not model_covers(region, depots, at)
+    had_road = not model_times(region, old_depots, at).is_empty()
+    if is_uncovered or (had_road and model_times(region, depots, at).is_empty()) { dropped += 1 }
+  }
+
+  dropped
+}
+
+pub fn model_allows(region: Region, depots: [Size], old_depots: [Size]) -> Bool {
+  for at, site in region.sites {
+    if site.is_committed and not depots.has(at) { return false }
+  }
+
+  model_dropped(region, depots, old_depots) == 0
+    and model_cost(region, depots) <= region.budget.units
+}
+
+pub fn every_set_of_sites(region: Region) -> List<List<Size>> {
+  var sets: List<List<Size>> = [[]]
+  for site in 0..region.sites.size { sets.append(sets.map(depots => depots + [Size(site)])) }
+  sets
+}
