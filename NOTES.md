@@ -1,11 +1,6 @@
 # Notes
 
 ## Open questions about the spec
-- **Is a plan that no single exchange improves good enough?** Taken as yes, since the spec asks for
-  exchanges. But when costs differ, the best plan can give a backup to far more people: to everyone
-  in place of nobody, where one dear hub takes the whole budget (README.md has that case, and
-  figures). Trying every plan would close that gap for a district of about 20 sites, but would be a
-  different design.
 - **Is the budget money, or a number of depots?** Taken as money: each site has a cost. With every
   cost set to 1, it's a number of depots.
 - **What comes first when the budget can't give everyone two depots within the limit?** Taken from
@@ -34,6 +29,7 @@
 8. No plan lists a site twice.
 9. The report is about the lists that were read, and its times and its old plan are Python's.
 10. No village that could reach a depot under the old plan is left unable to reach any.
+11. With at most 20 uncommitted sites, no plan that keeps these rules is better than the new one.
 
 ## Other rules
 - A trip of exactly the limit is within it.

@@ -1,8 +1,10 @@
 // Chooses the new plan, which for a district is the best of all.
-import ./plan { Plan }
-import ./priorities { is_preferred, rank, rank_of }
+part proofs/choice
+
+import ./plan { Plan, nearest_two, nearest_two_is_unique }
+import ./priorities { Measure, is_preferred, rank, rank_of, share, total }
 import ./region { Region }
-import ./search { is_allowed, is_local_best }
+import ./search { Candidate, is_allowed, is_local_best, is_partial }
 
 pub const max_uncommitted = 20  // This limit comes from the owner.
 
@@ -21,18 +23,111 @@ pub fn new_plan(old_plan: Plan) -> Plan {
   claim if is_district(old_plan.region) { is_best(result, old_plan) }
   claim terminates
 
-  search.improve(old_plan)
+  if is_district(old_plan.region) { best_plan(old_plan) } else { search.improve(old_plan) }
 }
+
+// For claims about every list of sites, however long.
+pub spec data AnySites { depots: List<Size> }
 
 // Whether no choice of sites that keeps the rules is better. The old plan wins any tie that it's
 // in.
 pub spec fn is_best(plan: Plan, old_plan: Plan) -> Bool {
   region = old_plan.region
   ties_with_old = rank_of(plan) == rank_of(old_plan)
-  (plan.depots == old_plan.depots or not ties_with_old) and every other: List<Size> {
+  (plan.depots == old_plan.depots or not ties_with_old) and every choice: AnySites {
+    other = choice.depots
     if region.are_different_sites(other) and region.keeps_rules(other, old_plan.depots) {
       rank_of(plan) <= rank(region, other)
         and (ties_with_old or not is_preferred(region, other, plan.depots))
     }
   }
+}
+
+fn best_plan(old_plan: Plan) -> Plan {
+  proved require is_allowed(old_plan, old_plan)
+  claim is_allowed(result, old_plan) and is_best(result, old_plan)
+  claim result.people_exposed() <= old_plan.people_exposed()
+  claim rank_of(result) <= rank_of(old_plan)
+  claim is_local_best(result, old_plan) by { best_is_local_best(result, old_plan) }
+  claim terminates
+
+  region = old_plan.region
+  var committed = List<Size>(), uncommitted = List<Size>()
+  for at, site in region.sites {
+    invariant is_rising(committed) and is_rising(uncommitted)
+    invariant every done in committed { done < at and region.sites[done].is_committed }
+    invariant every done in uncommitted { done < at and not region.sites[done].is_committed }
+    invariant every done in 0..at { committed.has(done) or uncommitted.has(done) }
+
+    if site.is_committed { committed.push(at) } else { uncommitted.push(at) }
+  }
+
+  proof part_costs_no_more(region, committed, old_plan.depots)
+  best = best_extension(Plan.new(region, committed), uncommitted, old_plan)
+    else panic("the old plan keeps the rules")
+  prove every other: AnySites {
+    if region.are_different_sites(other.depots)
+        and region.keeps_rules(other.depots, old_plan.depots) {
+      is_rival(other.depots, committed, uncommitted, old_plan)
+    }
+  }
+
+  if best.rank < Candidate.new(old_plan).rank { best.plan } else { old_plan }
+}
+
+// Returns the best way to add some of the undecided sites to the plan, or none if no way keeps the
+// rules.
+fn best_extension(take plan: Plan, undecided: [Size], old_plan: Plan) -> Candidate? {
+  proved require is_partial(plan, old_plan) and plan.region.fits_budget(plan.depots)
+  proved require is_rising(undecided) and every site in undecided { not plan.depots.has(site) }
+  claim if result is some(best) {
+    is_allowed(best.plan, old_plan) and extends(best.plan.depots, old plan.depots, undecided)
+  }
+
+  claim every other: AnySites {
+    if is_rival(other.depots, old plan.depots, undecided, old_plan) {
+      result is some(best) and not is_preferred(old_plan.region, other.depots, best.plan.depots)
+    }
+  }
+
+  site = undecided.first() else {
+    prove every other: AnySites {
+      if is_rival(other.depots, plan.depots, undecided, old_plan) {
+        is_allowed(plan, old_plan) and not is_preferred(old_plan.region, other.depots, plan.depots)
+      }
+    } by {
+      order_is_ignored(old_plan.region, other.depots, plan.depots)
+    }
+
+    if not search.dropped_villages(plan, old_plan).is_empty() { return none }
+    return Candidate.new(plan)
+  }
+
+  is_affordable = plan.cost() + plan.region.sites[site].cost <= plan.region.budget
+  prove every other: AnySites {
+    if is_rival(other.depots, plan.depots, undecided, old_plan) and other.depots.has(site) {
+      is_affordable and is_rival(other.depots, plan.depots + [site], undecided[1..], old_plan)
+    }
+  } by {
+    part_costs_no_more(plan.region, plan.depots + [site], other.depots)
+  }
+
+  prove every other: AnySites {
+    if is_rival(other.depots, plan.depots, undecided, old_plan) and not other.depots.has(site) {
+      is_rival(other.depots, plan.depots, undecided[1..], old_plan)
+    }
+  }
+
+  if not is_affordable { return best_extension(plan, undecided[1..], old_plan) }
+
+  with_site = best_extension(plan.opening(site), undecided[1..], old_plan)
+  without_site = best_extension(plan, undecided[1..], old_plan)
+  better_of(with_site, without_site)  // This is the first-listed site at which they differ.
+}
+
+// A tie goes to the one with fewer depots, and then to the first.
+fn better_of(take first: Candidate?, take second: Candidate?) -> Candidate? {
+  one = first else return second
+  other = second else return one
+  if (other.rank, other.plan.depots.size) < (one.rank, one.plan.depots.size) { other } else { one }
 }

@@ -41,14 +41,14 @@ pub spec fn is_local_best(plan: Plan, old_plan: Plan) -> Bool {
 }
 
 // Whether `rest` does no better than `best`, alone or with any one site that `current` has closed.
-spec fn no_exchange_beats(best: Rank, rest: [Size], current: Plan, old_plan: Plan) -> Bool {
+pub spec fn no_exchange_beats(best: Rank, rest: [Size], current: Plan, old_plan: Plan) -> Bool {
   not beats(rest, best, old_plan) and every site in 0..current.region.sites.size {
     if not current.depots.has(site) { not beats(rest + [site], best, old_plan) }
   }
 }
 
 // Whether the depots keep the rules, and have a better rank than `best`.
-spec fn beats(depots: [Size], best: Rank, old_plan: Plan) -> Bool {
+pub spec fn beats(depots: [Size], best: Rank, old_plan: Plan) -> Bool {
   old_plan.region.keeps_rules(depots, old_plan.depots)
     and priorities.rank(old_plan.region, depots) < best
 }
@@ -59,11 +59,11 @@ pub spec fn is_partial(plan: Plan, old_plan: Plan) -> Bool {
 }
 
 // A plan with what ranks it. Of two that serve the villages equally well, the cheaper is better.
-type Candidate { plan: Plan, rank: (Score, Money) }
+pub type Candidate { pub readonly plan: Plan, pub readonly rank: (Score, Money) }
   claim @rank.0.exposed == @plan.people_exposed()
   claim as_rank(@rank.0, @rank.1) == rank_of(@plan)
 
-fn Candidate.new(take plan: Plan) -> Candidate {
+pub fn Candidate.new(take plan: Plan) -> Candidate {
   rank = (Score.of_plan(plan), plan.cost())
   Candidate { plan, rank }
 }
@@ -223,7 +223,7 @@ fn wins_back(site: Size, village: Size, old_plan: Plan) -> Bool {
 }
 
 // The villages that have lost the old plan's coverage, or their last road to a depot.
-fn dropped_villages(plan: Plan, old_plan: Plan) -> List<Size> {
+pub fn dropped_villages(plan: Plan, old_plan: Plan) -> List<Size> {
   proved require identical(plan.region, old_plan.region)
   claim are_dropped(result, plan.depots, old_plan)
   claim result.is_empty()

@@ -42,6 +42,7 @@ def check(region):
     times = model.travel_times(region)
     old, new = check_report(region, times, report)
     assert old == sorted(model.old_plan(region, times))
+    assert new == model.best_plan(region, times, old)
     for other in one_move_away(region, new):
         if model.keeps_rules(region, times, other, old):
             assert model.rank(region, times, new) <= model.rank(region, times, other), other

@@ -3,6 +3,7 @@
 Costs and times are in hundredths. Sites and villages go by their positions in the lists.
 """
 from collections import namedtuple
+from itertools import combinations
 
 Region = namedtuple("Region", "villages people sites costs committed roads budget limit")
 
@@ -127,3 +128,15 @@ def keeps_rules(region, times, depots, old_depots):
         and covered(region, times, old_depots) <= covered(region, times, depots)
         and connected(region, times, old_depots) <= connected(region, times, depots)
     )
+
+
+def best_plan(region, times, old_depots):
+    """Lists every plan that keeps the rules, and takes the first by the charity's order."""
+    sites = range(len(region.sites))
+
+    def order(depots):
+        are_closed = [site not in depots for site in sites]
+        return rank(region, times, depots), set(depots) != set(old_depots), len(depots), are_closed
+
+    plans = (list(plan) for size in range(len(sites) + 1) for plan in combinations(sites, size))
+    return min((plan for plan in plans if keeps_rules(region, times, plan, old_depots)), key=order)
