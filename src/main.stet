@@ -119,6 +119,11 @@ fn run(options: Options) {
     fail Failure { cause: :old_module, message: "the old Python module failed: {e.reason}" }
   }
 
+  if not choice.is_district(start.region) {
+    reason: LogLine = "more than {choice.max_uncommitted} sites are uncommitted"
+    Log.line("depots: warning: {reason}, so the plan may not be the best")
+  }
+
   old_plan = Plan.new(Frozen.of(start.region), start.old_depots)
   output = report.compare(old_plan, choice.new_plan(old_plan))
   io.with_stdout(add => add(output)) catch e {

@@ -6,6 +6,9 @@ import ./old_module { Answer, OldModule }
 const lists = "--villages villages.csv --sites sites.csv --roads roads.csv"
 const usual = "{lists} --budget 2 --limit 30"
 
+const too_many_sites =
+  "depots: warning: more than 20 sites are uncommitted, so the plan may not be the best\n"
+
 // Each list is given without its header.
 fn with_lists(villages: Str, sites: Str, roads: Str, scene: fn()) {
   files = [
@@ -220,7 +223,7 @@ test "an island keeps its only depot, though that's beyond the limit" with scena
 
     write_file("sites.csv", many_sites)
     write_file("roads.csv", roads)
-    expect run_command(usual) == CommandResult { stdout: expected }
+    expect run_command(usual) == CommandResult { stdout: expected, stderr: too_many_sites }
   })
 }
 

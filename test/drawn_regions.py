@@ -14,6 +14,16 @@ from report_check import check_report, run_program
 COUNT = int(sys.argv[1]) if len(sys.argv) > 1 else 300
 
 
+def uncommitted(region):
+    return len(region.sites) - len(region.committed)
+
+
+def with_21_uncommitted(region, cost):
+    """Adds sites that are on no road, until there are too many to try every plan."""
+    added = [f"Barn {at}" for at in range(21 - uncommitted(region))]
+    return region._replace(sites=region.sites + added, costs=region.costs + [cost] * len(added))
+
+
 def warnings_for(region):
     on_roads = dict.fromkeys(place for road in region.roads for place in road[:2])
     places = dict.fromkeys(region.villages + region.sites)
@@ -24,6 +34,8 @@ def warnings_for(region):
         if name not in places and sum(name in link for link in links) < 2
     ]
     warnings += [f'no road leads to "{name}"' for name in places if name not in on_roads]
+    if uncommitted(region) > 20:
+        warnings += ["more than 20 sites are uncommitted, so the plan may not be the best"]
     return [f"depots: warning: {warning}" for warning in warnings]
 
 
@@ -42,36 +54,38 @@ def check(region):
     times = model.travel_times(region)
     old, new = check_report(region, times, report)
     assert old == sorted(model.old_plan(region, times))
-    assert new == model.best_plan(region, times, old)
+    if uncommitted(region) <= 20:
+        assert new == model.best_plan(region, times, old)
     for other in one_move_away(region, new):
         if model.keeps_rules(region, times, other, old):
             assert model.rank(region, times, new) <= model.rank(region, times, other), other
     return old != new
 
 
-changed = 0
+changed = exchanged = 0
 for seed in range(COUNT):
     region = model.draw_region(random.Random(seed))
     try:
         changed += check(region)
+        exchanged += check(with_21_uncommitted(region, cost=region.budget + 1))
     except Exception:
         print(f"seed {seed}: {region}", file=sys.stderr)
         raise
 
-assert changed >= COUNT // 4, "too few regions gave the search anything to do"
+assert min(changed, exchanged) >= COUNT // 4, "too few regions gave the search anything to do"
 
 # The largest totals that are accepted still come out exact.
 MOST = 2**63 - 1
 for people, time in [(1, MOST), (MOST, 1), (7, MOST // 7)]:
-    check(
-        model.Region(
-            villages=["Anse 1"],
-            people=[people],
-            sites=["Port 2", "Mill 3"],
-            costs=[MOST, 0],
-            committed=[],
-            roads=[("Anse 1", "Port 2", time), ("Port 2", "Mill 3", 0)],
-            budget=MOST,
-            limit=MOST,
-        )
+    region = model.Region(
+        villages=["Anse 1"],
+        people=[people],
+        sites=["Port 2", "Mill 3"],
+        costs=[MOST, 0],
+        committed=[],
+        roads=[("Anse 1", "Port 2", time), ("Port 2", "Mill 3", 0)],
+        budget=MOST,
+        limit=MOST,
     )
+    check(region)
+    check(with_21_uncommitted(region, cost=0))
