@@ -3,9 +3,9 @@
 Chooses depot sites that keep villages within reach when any one depot is lost.
 
 The old Python module, legacy/depot_siting.py, works out the travel times and its own plan, adding
-one site at a time. The command keeps those times, and improves on that plan by exchanging open and
-closed sites. It prints both plans' sites, each village's primary and backup depot, and the
-population-weighted travel times.
+one site at a time. The command keeps those times, and improves on that plan: by trying every plan if
+at most 20 sites are uncommitted, and otherwise by exchanging open and closed sites. It prints both
+plans' sites, each village's primary and backup depot, and the population-weighted travel times.
 
 ## Running it
 Build it with `stet build`, which needs Python 3.11 or later and a C compiler. The program needs the
@@ -56,32 +56,42 @@ The best plan has the most people within the limit whichever depot is lost. Ties
 people within the limit, the most with any road to a depot and the least population-weighted time to
 it, then those last two for the backup, and then the lowest cost.
 
-The search opens, closes or exchanges one site at a time. When none of those helps, it tries to
-replace one depot with two sites. For that it picks the most promising first site, and doesn't try
+**With at most 20 uncommitted sites, the new plan is the best of all that keep the rules** (they're
+listed under "What's proved"). If several tie on everything, cost included, it's the old plan if
+that's among them. Otherwise it's the one with the fewest depots, and then the one that opens the
+first-listed site at which they differ.
+
+**With more than 20, the new plan may not be the best, and it can be far from it.** A warning says
+so. The search then opens, closes or exchanges one site at a time. When none of those helps, it tries
+to replace one depot with two sites. For that it picks the most promising first site, and doesn't try
 every pair.
 
-**So the new plan may not be the best there is, and it can be far from it,** most of all when costs
-differ. test/search_quality.py tries every plan that keeps the rules, on 80 drawn districts of 60
-villages and 18 sites, with money for about six. A miss is how many more of the district's people the
-best plan gives a backup within the limit.
+test/search_quality.py tries every plan that keeps the rules, on 80 drawn districts of 60 villages,
+with money for about six sites. A miss is how many more of the district's people the best plan gives
+a backup within the limit.
 
-| Costs | Plan | Districts with no miss | Average miss | Worst miss |
-|-|-|-:|-:|-:|
-| Equal | Old | 14 of 80 | 6.8% | 26.7% |
-| Equal | New | 68 of 80 | 0.3% | 4.9% |
-| From 2 to 6 | Old | 7 of 80 | 17.6% | 51.2% |
-| From 2 to 6 | New | 55 of 80 | 2.0% | 41.0% |
+| Uncommitted sites | Costs | Plan | Districts with no miss | Average miss | Worst miss |
+|-|-|-|-:|-:|-:|
+| 20 | Equal | Old | 13 of 80 | 7.4% | 30.2% |
+| 20 | Equal | New | 80 of 80 | 0% | 0% |
+| 20 | From 2 to 6 | Old | 3 of 80 | 20.7% | 63.4% |
+| 20 | From 2 to 6 | New | 80 of 80 | 0% | 0% |
+| 21 | Equal | Old | 11 of 80 | 7.5% | 30.2% |
+| 21 | Equal | New | 61 of 80 | 0.7% | 7.2% |
+| 21 | From 2 to 6 | Old | 1 of 80 | 20.7% | 45.0% |
+| 21 | From 2 to 6 | New | 42 of 80 | 1.6% | 17.2% |
 
-In that worst district the search kept the old plan, while the best one closes two of its depots and
-opens four sites. To repeat these figures:
+To repeat these figures:
 
     stet build && (cd tmp && PROGRAM=./main ../test/search_quality.py)
 
-They aren't a bound, and the miss can be 100%. Say that a hub reaches three villages and costs the
-whole budget, which would also pay for two small sites in each village. Both plans keep the hub, and
-nobody has a backup, since no two small sites can replace it. If a plan rests on one dear site, run
-it again without that site, and compare the reports.
+With more than 20 they aren't a bound, and the miss can be 100%. Say that a hub reaches three
+villages and costs the whole budget, which would also pay for two small sites in each village.
+Exchanges keep the hub, and nobody has a backup, since no two small sites can replace it. If you get
+the warning, run it again with only the 20 likeliest uncommitted sites, and compare the reports.
 
+200 villages and 20 uncommitted sites take about 2 seconds if the budget would pay for them all, and
+less if it's tight. That time grows in step with the villages, and halves with each site fewer.
 2,500 villages and 250 sites take about 3 seconds. 10,000 villages and 1,000 sites take about two
 minutes and 650 MB, and more than half of that time is Python's.
 
@@ -107,7 +117,9 @@ Whenever there's a report, this is true of the two plans that it's made from.
 **The search**
 - The new plan is never worse than the old one, by the whole order of priorities above.
 - The search ends, and then no single opening, closing or exchange that keeps the rules would give a
-  better plan. That doesn't make it the best plan.
+  better plan.
+- With at most 20 uncommitted sites, no plan that keeps the rules is better than the new one, and a
+  tie is settled as described above.
 
 **Where the proofs stop.** They begin after the CSV has been parsed, and end before the plans are
 turned into text, though a run that succeeds is proved to print that text. They say nothing of what
@@ -128,6 +140,7 @@ If one of these checks fails, no plan is printed.
 | That names which look the same are one place, and that a slip on one road gets a warning | On 150 drawn regions | src/name.tests, test/spellings.py |
 | The exit codes, as when Python raises an exception or is killed | Hand-made cases | src/main.tests, test/run.sh, test/killed_python.py |
 | That Python's times are the quickest routes, and that it adds the site that helps most | Against a plain model, on 5,000 drawn networks with junctions, islands, repeated roads and roads of no minutes | test/legacy.py |
-| That good input gets a report, and the report's text, totals and warnings | Every cell against that model, on 300 such regions with fractional costs and times, and one of 2,500 villages | test/drawn_regions.py, test/large_region.py |
-| Which move the search makes, and that it replaces one depot with two when it should | Against a search that builds every plan that it considers | src/search.tests |
-| How close the new plan comes to the best | The table above | test/search_quality.py |
+| That good input gets a report, and the report's text, totals and warnings | Every cell against that model, on 300 such regions with fractional costs and times, each also with 21 uncommitted sites, and one of 2,500 villages | test/drawn_regions.py, test/large_region.py |
+| With more than 20 uncommitted sites, which move the search makes, and that it replaces one depot with two when it should | Against a search that builds every plan that it considers | src/search.tests |
+| How close the new plan then comes to the best | The table above | test/search_quality.py |
+| That 200 villages and 20 uncommitted sites take under 10 seconds | With money for half of the sites, and for all | test/largest_district.py |

@@ -16,8 +16,8 @@ from report_check import check_report, run_program
 DISTRICTS = 80
 
 
-def draw_district(rng, draw_cost):
-    """60 villages in a square 100 minutes wide, each with roads to its four nearest. 18 of them
+def draw_district(rng, sites, draw_cost):
+    """60 villages in a square 100 minutes wide, each with roads to its four nearest. Some of them
     have a site, and there's money for about six.
     """
     spots = {f"v{at}": (rng.uniform(0, 100), rng.uniform(0, 100)) for at in range(60)}
@@ -29,8 +29,8 @@ def draw_district(rng, draw_cost):
     return model.Region(
         villages=list(spots),
         people=[rng.randint(50, 2000) for _ in spots],
-        sites=rng.sample(list(spots), 18),
-        costs=[100 * draw_cost(rng) for _ in range(18)],
+        sites=rng.sample(list(spots), sites),
+        costs=[100 * draw_cost(rng) for _ in range(sites)],
         committed=[],
         roads=roads,
         budget=100 * 24,
@@ -39,23 +39,28 @@ def draw_district(rng, draw_cost):
 
 
 def most_people_with_a_backup(region, times, old):
-    """Tries every plan that fits the budget and keeps the old coverage. Villages are bits."""
+    """Tries every plan that keeps the rules. Villages are bits."""
 
     def covered(depots):
         return sum(1 << village for village in model.covered(region, times, depots))
 
+    def connected(depots):
+        return sum(1 << village for village in model.connected(region, times, depots))
+
     reach, required = [covered([site]) for site in range(len(region.sites))], covered(old)
+    roads, had_road = [connected([site]) for site in range(len(region.sites))], connected(old)
     backed_up = set()
 
-    def extend(first_site, money, once, twice):
-        if once & required == required:
+    def extend(first_site, money, once, twice, has_road):
+        if once & required == required and has_road & had_road == had_road:
             backed_up.add(twice)
         for site in range(first_site, len(reach)):
             if region.costs[site] <= money:
                 left = money - region.costs[site]
-                extend(site + 1, left, once | reach[site], twice | (once & reach[site]))
+                again = once & reach[site]
+                extend(site + 1, left, once | reach[site], twice | again, has_road | roads[site])
 
-    extend(0, region.budget, 0, 0)
+    extend(0, region.budget, 0, 0, 0)
     return max(
         sum(people for village, people in enumerate(region.people) if villages >> village & 1)
         for villages in backed_up
@@ -72,21 +77,25 @@ def misses(region):
     return [100 * (best - count) / people for count in reached]
 
 
-def measure(title, draw_cost):
+def measure(title, sites, draw_cost):
     """Returns how often the new plan is the best, and its average and worst miss."""
-    districts = [draw_district(random.Random(seed), draw_cost) for seed in range(DISTRICTS)]
+    districts = [draw_district(random.Random(seed), sites, draw_cost) for seed in range(DISTRICTS)]
     for plan, found in zip(["old", "new"], zip(*map(misses, districts))):
         best = found.count(0)
         average, worst = round(sum(found) / DISTRICTS, 1), round(max(found), 1)
         print(
-            f"{title}, {plan} plan: the best in {best} of {DISTRICTS},"
+            f"{title}, {sites} sites, {plan} plan: the best in {best} of {DISTRICTS},"
             f" average miss {average}%, worst {worst}% (seed {found.index(max(found))})"
         )
     return best, average, worst
 
 
-best, average, worst = measure("Equal costs", lambda rng: 4)
-assert best >= 68 and average <= 0.3 and worst <= 4.9
+# With 21 sites, the program no longer tries every plan.
+for title, draw_cost, (least_best, most_average, most_worst) in [
+    ("Equal costs", lambda rng: 4, (61, 0.7, 7.2)),
+    ("Unequal costs", lambda rng: rng.randint(2, 6), (42, 1.6, 17.2)),
+]:
+    assert measure(title, 20, draw_cost) == (DISTRICTS, 0, 0)
 
-best, average, worst = measure("Unequal costs", lambda rng: rng.randint(2, 6))
-assert best >= 55 and average <= 2.0 and worst <= 41.0
+    best, average, worst = measure(title, 21, draw_cost)
+    assert best >= least_best and average <= most_average and worst <= most_worst
