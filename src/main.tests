@@ -286,6 +286,18 @@ test "refuses a budget or a limit that can't be met" with scenarios {
   })
 }
 
+test "a cost or a budget of 4.000 isn't read as four" with scenarios {
+  roads = "Anse,Harbour,10\nAnse,Mill,12\n"
+  with_lists("Anse,100\n", "Harbour,4.000,no\nMill,3.000,no\n", roads, () => {
+    expect run_command("{lists} --budget 5000 --limit 30")
+      == refused("sites.csv: cost: must be a number with at most 2 decimal places, on line 2")
+
+    write_file("sites.csv", "name,cost,committed\nHarbour,4000,no\nMill,3000,no\n")
+    expect run_command("{lists} --budget 10.000 --limit 30")
+      == refused("--budget has to be a number with at most 2 decimal places (see --help)")
+  })
+}
+
 test "warns once about each place that's on no road, and still plans" with scenarios {
   with_coast_road(() => {
     write_file("villages.csv", "name,population\nAnse,300\nLa Baie,200\n")
