@@ -298,6 +298,39 @@ test "a cost or a budget of 4.000 isn't read as four" with scenarios {
   })
 }
 
+// Every number in this input is four, and the one in `place` is written as `written`.
+fn run_with_fours(place: Str, written: Str) -> CommandResult {
+  [population, cost, minutes, budget, limit] = number_places.map(other => if other == place {
+    Text(written)
+  } else {
+    "4"
+  }) else panic("there are five")
+
+  write_file("villages.csv", "name,population,area\nBaie,4,1.2345\nAnse,{population},1.000\n")
+  write_file("sites.csv", "name,Cost,committed,minutes\nBaie,4,no,1.000\n4.000,{cost},no,\n")
+  write_file("roads.csv", "from,to,minutes,cost\nAnse,Baie,4,1.000\nAnse,4.000,{minutes},\n")
+  run_command("{lists} --budget {budget} --limit {limit}")
+}
+
+const number_places: List<Text> = ["population", "cost", "minutes", "--budget", "--limit"]
+
+test "any number may have two digits after its point, and none may have more" with scenarios {
+  place = each(number_places)
+  with_coast_road(() => {
+    plain = run_with_fours(place, "4")
+    expect plain.exit_code == 0  // Names and ignored columns aren't numbers.
+
+    for written in ["4.0", "4.00"] { expect run_with_fours(place, written) == plain }
+    for whole in ["4", "+4", "04", "4000", "0", ""] {
+      for fraction in ["000", "500", "125", "0000", "000e0", "000e3", "0".repeat(30)] {
+        outcome = run_with_fours(place, "{whole}.{fraction}")
+        expect outcome.exit_code == 2 and outcome.stdout == "" and outcome.stderr.contains(place)
+        expect place.starts_with("--") or outcome.stderr.ends_with(", on line 3\n")
+      }
+    }
+  })
+}
+
 test "warns once about each place that's on no road, and still plans" with scenarios {
   with_coast_road(() => {
     write_file("villages.csv", "name,population\nAnse,300\nLa Baie,200\n")
