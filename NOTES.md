@@ -13,9 +13,6 @@
 - **Are "Anse" and "anse" the same place?** Taken as no. A name that's misspelled on one road gets a
   warning, but the same slip on roads to two places makes a junction, and gets none. Ignoring
   capitals would catch some of those, and a list of the junctions would catch them all.
-- **Is 4.000 four, or four thousand?** Taken as four, since zeros after two decimal places are
-  ignored. A list that marks its thousands with points would get a plan that's far over the real
-  budget. The alternative is to refuse any number with three decimal places.
 
 ## Rules that must always hold
 1. The chosen sites never cost more than the budget.

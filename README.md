@@ -47,9 +47,12 @@ The report begins like this, and all of it is in example/report.txt.
 
 A site with a village's name is in that village. Any other name on a road is a junction. Read the
 warnings, which point to names that may be misspelled: a village or a site that's on no road, and a
-junction that leads nowhere. Costs and minutes have up to two decimal places, and no mark between
-thousands. The exit code is 2 for bad input, 1 if the Python module fails, and 3 if the report can't
-be written.
+junction that leads nowhere.
+
+Costs and minutes have up to two decimal places, and no mark between thousands. Any number with more
+than two digits after its point is refused, even 4.000, while 4, 4.0 and 4.00 are all four.
+
+The exit code is 2 for bad input, 1 if the Python module fails, and 3 if the report can't be written.
 
 ## How it chooses
 The best plan has the most people within the limit whichever depot is lost. Ties go to the most

@@ -4,21 +4,24 @@ import io
 import system
 import ./baseline
 import ./choice
+import ./number { Written }
 import ./old_module { OldModule }
 import ./plan { Plan }
 import ./priorities { rank_of }
 import ./report
 import ./search
-import ./survey { Cost, Survey, TravelTime }
+import ./survey { Minutes, Money, Survey }
 
 // Chooses relief depots that keep villages within reach when any one depot is lost.
 data Options {
   villages: cli.File,  // a CSV file with the columns name and population
   sites: cli.File,     // a CSV file with the columns name, cost and committed (yes or no)
   roads: cli.File,     // a CSV file with the columns from, to and minutes
-  budget: Cost,        // the most that the chosen sites may cost together
-  limit: TravelTime,   // the longest trip that counts as within reach
+  budget: Amount,      // the most that the chosen sites may cost together
+  limit: Amount,       // the longest trip that counts as within reach
 }
+
+type Amount = Written where it.value >= 0, "can't be negative"
 
 Options is cli.Cli { budget as "--budget AMOUNT", limit as "--limit MINUTES" }
 
@@ -43,8 +46,8 @@ fn read_list<T: Owned>(file: cli.File, parse: fn(Str) -> List<T> fails survey.In
 // Whether each list is what its reader made of the file that its option names, and the budget and
 // the limit are the options'.
 spec fn was_read(input: Survey, options: Options) -> Bool {
-  input.budget == options.budget
-    and input.limit == options.limit
+  input.budget.units == options.budget.value.units
+    and input.limit.units == options.limit.value.units
     and (any io.read_text(path, _) returned text {
       path == options.villages.path()
         and survey.read_villages(text) returns list
@@ -64,7 +67,9 @@ fn read_survey(options: Options) -> Survey {
   villages = read_list(options.villages, survey.read_villages)
   sites = read_list(options.sites, survey.read_sites)
   roads = read_list(options.roads, survey.read_roads)
-  Survey.new(villages, sites, roads, options.budget, options.limit) catch e {
+  budget = Money.units(options.budget.value.units)
+  limit = Minutes.units(options.limit.value.units)
+  Survey.new(villages, sites, roads, budget, limit) catch e {
     fail Failure { cause: :bad_input, message: e.message }
   }
 }

@@ -1,6 +1,7 @@
 // The charity's three lists, of villages, possible sites and roads, and how they're read from CSV.
 import csv
 import ./name { Name, tidy }
+import ./number { has_extra_places }
 
 pub type Money = Decimal(2)
 pub type Minutes = Decimal(2)
@@ -105,20 +106,20 @@ fn Survey.places(self) -> Set<Name> {
 }
 
 pub fn read_villages(text: Str) -> List<Village> {
-  villages = read_rows<Village>(text)
+  villages = read_rows<Village>(text, number_column: "population")
   check_names(villages.map(village => village.name))
   villages
 }
 
 pub fn read_sites(text: Str) -> List<Site> {
-  rows = read_rows<SiteRow>(text)
+  rows = read_rows<SiteRow>(text, number_column: "cost")
   check_names(rows.map(row => row.name))
   rows.map(row => Site { name: row.name, cost: row.cost, is_committed: row.committed is :yes })
 }
 
-pub fn read_roads(text: Str) -> List<Road> { read_rows<Road>(text) }
+pub fn read_roads(text: Str) -> List<Road> { read_rows<Road>(text, number_column: "minutes") }
 
-fn read_rows<T: csv.Csv + Owned>(text: Str) -> List<T> {
+fn read_rows<T: csv.Csv + Owned>(text: Str, number_column: Str) -> List<T> {
   var rows = List<T>()
   {
     var reader = csv.named_reader(text, ',')
@@ -129,6 +130,10 @@ fn read_rows<T: csv.Csv + Owned>(text: Str) -> List<T> {
 
     while reader.next() {
       rows.push(reader.decode<T>(csv.RecordOptions { trim_cells: true }))
+      if reader.get(number_column) is some(cell) and has_extra_places(cell) {
+        rule = "must be a number with at most 2 decimal places"
+        fail Invalid { message: "{number_column}: {rule}, on line {reader.line}" }
+      }
     }
   } catch e {
     fail match e {
