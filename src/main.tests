@@ -357,6 +357,14 @@ test "warns of a village that's misspelled on just one of its roads" with scenar
   })
 }
 
+test "refuses a village that's written without its capital on two roads" with scenarios {
+  roads = "Anse,Harbour,10\nanse,Mill,12\nanse,Ridge,20\n"
+  with_lists("Anse,100\n", "Harbour,1,no\nMill,1,no\nRidge,1,no\n", roads, () => {
+    expect run_command("{lists} --budget 3 --limit 30")
+      == refused(`"Anse" and "anse" differ only in capitals`)
+  })
+}
+
 test "a road still leads to a village whose name has a no-break space after it" with scenarios {
   with_coast_road(() => {
     expected = run_command(usual)
