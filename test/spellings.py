@@ -1,13 +1,14 @@
 #!/usr/bin/env python3
 """Tests that how a name is written can't quietly change the map, on drawn regions."""
 import random
+import subprocess
 import sys
 import unicodedata
 
 sys.dont_write_bytecode = True
 
 import model
-from report_check import run_program
+from report_check import command_for, run_program
 
 SPACES = [chr(code) for code in range(0x10000) if unicodedata.category(chr(code)) == "Zs"]
 SPACES += ["\t", "\n"]
@@ -55,9 +56,28 @@ def check_slip(rng, region):
     roads = [list(road) for road in region.roads]
     road, end = rng.choice(roads), rng.randrange(2)
     name = road[end]
-    road[end] = rng.choice([name.upper(), name[1:], name[1] + name[0] + name[2:], name + "."])
+    road[end] = rng.choice([name[1:], name[1] + name[0] + name[2:], name + "."])
     _, warnings = run_program(region._replace(roads=roads))
     assert f'"{road[end]}"' in warnings, f"no warning of {road[end]!r}"
+
+
+def check_capitals(rng, region):
+    """A name gets other capitals on some of its roads. That's refused if both spellings remain."""
+    roads = [list(road) for road in region.roads]
+    name = rng.choice(roads)[rng.randrange(2)]
+    slip = rng.choice([name.upper(), name.swapcase(), name[0].swapcase() + name[1:]])
+    mentions = [(road, end) for road in roads for end in (0, 1) if road[end] == name]
+    count = rng.randint(1, len(mentions))
+    for road, end in rng.sample(mentions, count):
+        road[end] = slip
+
+    command = command_for(region._replace(roads=roads))
+    outcome = subprocess.run(command, capture_output=True, encoding="utf-8")
+    if count < len(mentions) or name in region.villages + region.sites:
+        assert (outcome.returncode, outcome.stdout) == (2, ""), f"{slip!r} wasn't refused"
+        assert all(word in outcome.stderr for word in (name, slip, "capitals")), outcome.stderr
+    else:
+        assert outcome.stdout == run_program(region)[0]
 
 
 for seed in range(150):
@@ -67,6 +87,7 @@ for seed in range(150):
         check_lookalikes(rng, region)
         if region.roads:
             check_slip(rng, region)
+            check_capitals(rng, region)
     except Exception:
         print(f"seed {seed}: {region}", file=sys.stderr)
         raise
