@@ -10,9 +10,6 @@
 - **What did the old module mean by "helps most"?** Taken as the most people brought within the
   limit, then the most given any road to a depot, then the most travel time saved. Cost only decides
   whether a site still fits.
-- **Are "Anse" and "anse" the same place?** Taken as no. A name that's misspelled on one road gets a
-  warning, but the same slip on roads to two places makes a junction, and gets none. Ignoring
-  capitals would catch some of those, and a list of the junctions would catch them all.
 
 ## Rules that must always hold
 1. The chosen sites never cost more than the budget.
@@ -39,7 +36,9 @@
   saves money and leaves nobody worse off.
 - Names that look the same are the same place. Spaces of any kind around a name are dropped, a run of
   them inside it is one space, an accent may be typed apart from its letter, and invisible marks for
-  line breaks and direction are ignored. Capitals, accents and punctuation still count.
+  line breaks and direction are ignored. Accents and punctuation still count.
+- Capitals go by Unicode's rules for all languages. So "Straße" is refused beside "STRASSE", and also
+  beside "Strasse", while the Turkish İ and ı aren't paired with i and I.
 - A village or a site that no road names gets a warning, and is still planned for.
 - A junction that doesn't join two other places gets a warning, since it may be a misspelled name.
 - Column names may be in any case and order, and other columns are ignored.

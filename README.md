@@ -47,7 +47,10 @@ The report begins like this, and all of it is in example/report.txt.
 
 A site with a village's name is in that village. Any other name on a road is a junction. Read the
 warnings, which point to names that may be misspelled: a village or a site that's on no road, and a
-junction that leads nowhere.
+junction that leads nowhere. Two names that differ only in capitals, such as "Anse" and "anse" or
+"Étang" and "étang", are refused, wherever they are in the three lists. **Any other misspelling that's
+repeated on roads to two places still becomes a junction,** with no warning of it, and the village or
+site loses those roads.
 
 Costs and minutes have up to two decimal places, and no mark between thousands. Any number with more
 than two digits after its point is refused, even 4.000, while 4, 4.0 and 4.00 are all four.
@@ -139,8 +142,8 @@ If one of these checks fails, no plan is printed.
 ## What's only tested
 | What | How | Where |
 |-|-|-|
-| Reading the files, and refusing bad ones | Hand-made cases | src/survey.tests, src/main.tests |
-| That names which look the same are one place, and that a slip on one road gets a warning | On 150 drawn regions | src/name.tests, test/spellings.py |
+| Reading the files, and refusing bad ones, and numbers such as 4.000 | Hand-made cases | src/survey.tests, src/main.tests |
+| That names which look the same are one place, that a slip on one road gets a warning, and that one in capitals is refused | On 150 drawn regions | src/name.tests, src/survey.tests, test/spellings.py |
 | The exit codes, as when Python raises an exception or is killed | Hand-made cases | src/main.tests, test/run.sh, test/killed_python.py |
 | That Python's times are the quickest routes, and that it adds the site that helps most | Against a plain model, on 5,000 drawn networks with junctions, islands, repeated roads and roads of no minutes | test/legacy.py |
 | That good input gets a report, and the report's text, totals and warnings | Every cell against that model, on 300 such regions with fractional costs and times, each also with 21 uncommitted sites, and one of 2,500 villages | test/drawn_regions.py, test/large_region.py |

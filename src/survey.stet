@@ -1,5 +1,6 @@
 // The charity's three lists, of villages, possible sites and roads, and how they're read from CSV.
 import csv
+import unicode
 import ./name { Name, tidy }
 import ./number { has_extra_places }
 
@@ -50,6 +51,9 @@ pub fn Survey.new(
       and result.limit == limit
   }
 
+  road_ends = roads.flat_map(road => [road.from, road.to])
+  check_capitals(villages.map(village => village.name) + sites.map(site => site.name) + road_ends)
+
   // These bound every sum that a plan needs, so nothing can overflow later.
   people = total(villages.map(village => village.population), "populations")
   _ = total(sites.map(site => site.cost.units), "costs")
@@ -64,6 +68,16 @@ pub fn Survey.new(
   }
 
   Survey { villages, sites, roads, budget, limit }
+}
+
+fn check_capitals(names: [Name]) {
+  var spellings = Map<Text, Name>()
+  for name in names {
+    first = spellings.get_or_insert(unicode.name_key(Str(name)), name)
+    if first != name {
+      fail Invalid { message: "\"{first}\" and \"{name}\" differ only in capitals" }
+    }
+  }
 }
 
 fn total(amounts: [Int], what: Str) -> Int {
