@@ -1,15 +1,7 @@
 # Notes
 
 ## Open questions about the spec
-- **Is the budget money, or a number of depots?** Taken as money: each site has a cost. With every
-  cost set to 1, it's a number of depots.
-- **What comes first when the budget can't give everyone two depots within the limit?** Taken from
-  the spec's first line: the most people who stay within reach whichever depot is lost. So the new
-  plan may give a large village a backup before it gives a smaller one, which the old plan also left
-  out, its first depot. It may also have a longer average trip than the old plan.
-- **What did the old module mean by "helps most"?** Taken as the most people brought within the
-  limit, then the most given any road to a depot, then the most travel time saved. Cost only decides
-  whether a site still fits.
+None.
 
 ## Rules that must always hold
 1. The chosen sites never cost more than the budget.
@@ -26,6 +18,10 @@
 11. With at most 20 uncommitted sites, no plan that keeps these rules is better than the new one.
 
 ## Other rules
+- Backups come first. The new plan may give a large village a backup before it brings a smaller one,
+  which the old plan also left out, within the limit. It may also have a longer average trip.
+- For the old plan, the site that "helps most" brings the most people within the limit, then gives the
+  most any road to a depot, then saves the most travel time. Cost only decides whether it still fits.
 - A trip of exactly the limit is within it.
 - A village with no people keeps the coverage, or the road to a depot, that the old plan gave it,
   but wins no more.

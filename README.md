@@ -123,7 +123,7 @@ Whenever there's a report, this is true of the two plans that it's made from.
 **The search**
 - The new plan is never worse than the old one, by the whole order of priorities above.
 - The search ends, and then no single opening, closing or exchange that keeps the rules would give a
-  better plan.
+  better plan. Both of these hold with any number of sites.
 - With at most 20 uncommitted sites, no plan that keeps the rules is better than the new one, and a
   tie is settled as described above.
 
