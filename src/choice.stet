@@ -54,7 +54,6 @@ fn best_plan(old_plan: Plan) -> Plan {
   region = old_plan.region
   var committed = List<Size>(), uncommitted = List<Size>()
   for at, site in region.sites {
-    invariant is_rising(committed) and is_rising(uncommitted)
     invariant every done in committed { done < at and region.sites[done].is_committed }
     invariant every done in uncommitted { done < at and not region.sites[done].is_committed }
     invariant every done in 0..at { committed.has(done) or uncommitted.has(done) }

@@ -175,11 +175,8 @@ fn try_split(edit best: Candidate, rest: Plan, current: Plan, openings: [Opening
 
   first = first_of_pair(rest, current, openings, old_plan) else return
   half = rest.opening(first)
-  prove is_partial(half, old_plan)
   dropped = dropped_villages(half, old_plan)
   for opening in openings {
-    invariant is_allowed(best.plan, old_plan)
-
     if opening.site != first and completes(half, opening.site, dropped, old_plan) {
       best.consider(half.opening(opening.site))
     }

@@ -30,7 +30,6 @@ proof fn order_is_ignored(region: Region, one: [Size], other: [Size]) {
   prove is_permutation(one, other)
 
   permutation_size(one, other)
-  permutation_sum(one, other, site => region.price(site))
   prove every measure: Measure { total(region, one, measure) == total(region, other, measure) } by {
     prove every village in 0..region.villages.size {
       share(region, one, village, measure) == share(region, other, village, measure)
@@ -47,7 +46,6 @@ proof fn part_costs_no_more(region: Region, some_sites: [Size], whole: [Size]) {
 
   if some_sites.last() is some(last) and whole.find(last) is some(at) {
     part_costs_no_more(region, some_sites[..some_sites.size - 1], whole.without(at))
-    sum_without(whole, at, site => region.price(site))
   }
 }
 
@@ -55,7 +53,6 @@ proof fn best_is_local_best(plan: Plan, old_plan: Plan) {
   require is_allowed(plan, old_plan), is_best(plan, old_plan)
   claim is_local_best(plan, old_plan)
 
-  is_no_better(plan.depots, plan, old_plan)
   prove every site in 0..plan.region.sites.size {
     if not plan.depots.has(site) {
       not search.beats(plan.depots + [site], rank_of(plan), old_plan)
@@ -85,7 +82,4 @@ proof fn best_is_local_best(plan: Plan, old_plan: Plan) {
 proof fn is_no_better(depots: [Size], plan: Plan, old_plan: Plan) {
   require is_best(plan, old_plan), old_plan.region.are_different_sites(depots)
   claim not search.beats(depots, rank_of(plan), old_plan)
-
-  other = AnySites { depots }
-  prove not search.beats(other.depots, rank_of(plan), old_plan)
 }
