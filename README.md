@@ -97,9 +97,11 @@ Exchanges keep the hub, and nobody has a backup, since no two small sites can re
 the warning, run it again with only the 20 likeliest uncommitted sites, and compare the reports.
 
 200 villages and 20 uncommitted sites take about 2 seconds if the budget would pay for them all, and
-less if it's tight. That time grows in step with the villages, and halves with each site fewer.
-2,500 villages and 250 sites take about 3 seconds. 10,000 villages and 1,000 sites take about two
-minutes and 650 MB, and more than half of that time is Python's.
+less if it's tight. That time halves with each site fewer, and grows in step with the villages, to
+about 25 seconds for 2,500.
+
+Exchanges are quicker. 2,500 villages and 250 sites take about 3 seconds. 10,000 villages and 1,000
+sites take about two minutes and 650 MB, and more than half of that time is Python's.
 
 ## What's proved
 Whenever there's a report, this is true of the two plans that it's made from.
@@ -121,9 +123,10 @@ Whenever there's a report, this is true of the two plans that it's made from.
 - At least as many people as under the old plan stay within the limit whichever depot is lost.
 
 **The search**
-- The new plan is never worse than the old one, by the whole order of priorities above.
+- With any number of sites, the new plan is never worse than the old one, by the whole order of
+  priorities above.
 - The search ends, and then no single opening, closing or exchange that keeps the rules would give a
-  better plan. Both of these hold with any number of sites.
+  better plan.
 - With at most 20 uncommitted sites, no plan that keeps the rules is better than the new one, and a
   tie is settled as described above.
 

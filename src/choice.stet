@@ -29,8 +29,7 @@ pub fn new_plan(old_plan: Plan) -> Plan {
 // For claims about every list of sites, however long.
 pub spec data AnySites { depots: List<Size> }
 
-// Whether no choice of sites that keeps the rules is better. The old plan wins any tie that it's
-// in.
+// Whether no choice of sites that keeps the rules is better. The old plan wins its ties.
 pub spec fn is_best(plan: Plan, old_plan: Plan) -> Bool {
   region = old_plan.region
   ties_with_old = rank_of(plan) == rank_of(old_plan)
