@@ -12,16 +12,24 @@ pub type TravelTime = Minutes where it >= 0, "can't be negative"
 pub type Population = Int where it >= 0, "can't be negative"
 
 pub data Village { name: Name, population: Population }
-pub data Site { name: Name, cost: Cost, is_committed: Bool }
+
+pub data Site {
+  name: Name,
+  cost: Cost,
+  is_committed: Bool,
+  capacity: Population? = none,  // the most kits that it can hold, or none if there's no limit
+}
 
 // A road runs both ways. Each end is a village, a site, or else a junction.
 pub data Road { from: Name, to: Name, minutes: TravelTime }
 
 type Answer = yes | no
 data SiteRow { name: Name, cost: Cost, committed: Answer }
+data CapacityRow { name: Name, cost: Cost, committed: Answer, capacity: Population? }
 
 Village is csv.Csv
 SiteRow is csv.Csv
+CapacityRow is csv.Csv
 Road is csv.Csv
 
 // A mistake in the input.
@@ -120,20 +128,31 @@ fn Survey.places(self) -> Set<Name> {
 }
 
 pub fn read_villages(text: Str) -> List<Village> {
-  villages = read_rows<Village>(text, number_column: "population")
+  villages = read_rows<Village>(text, number_columns: ["population"])
   check_names(villages.map(village => village.name))
   villages
 }
 
 pub fn read_sites(text: Str) -> List<Site> {
-  rows = read_rows<SiteRow>(text, number_column: "cost")
+  rows = read_rows<SiteRow>(text, number_columns: ["cost"])
   check_names(rows.map(row => row.name))
   rows.map(row => Site { name: row.name, cost: row.cost, is_committed: row.committed is :yes })
 }
 
-pub fn read_roads(text: Str) -> List<Road> { read_rows<Road>(text, number_column: "minutes") }
+pub fn read_sites_with_capacity(text: Str) -> List<Site> {
+  rows = read_rows<CapacityRow>(text, number_columns: ["cost", "capacity"])
+  check_names(rows.map(row => row.name))
+  rows.map(row => Site {
+    name: row.name,
+    cost: row.cost,
+    is_committed: row.committed is :yes,
+    capacity: row.capacity,
+  })
+}
 
-fn read_rows<T: csv.Csv + Owned>(text: Str, number_column: Str) -> List<T> {
+pub fn read_roads(text: Str) -> List<Road> { read_rows<Road>(text, number_columns: ["minutes"]) }
+
+fn read_rows<T: csv.Csv + Owned>(text: Str, number_columns: [Str]) -> List<T> {
   var rows = List<T>()
   {
     var reader = csv.named_reader(text, ',')
@@ -144,9 +163,11 @@ fn read_rows<T: csv.Csv + Owned>(text: Str, number_column: Str) -> List<T> {
 
     while reader.next() {
       rows.push(reader.decode<T>(csv.RecordOptions { trim_cells: true }))
-      if reader.get(number_column) is some(cell) and has_extra_places(cell) {
-        rule = "must be a number with at most 2 decimal places"
-        fail Invalid { message: "{number_column}: {rule}, on line {reader.line}" }
+      for column in number_columns {
+        if reader.get(column) is some(cell) and has_extra_places(cell) {
+          rule = "must be a number with at most 2 decimal places"
+          fail Invalid { message: "{column}: {rule}, on line {reader.line}" }
+        }
       }
     }
   } catch e {

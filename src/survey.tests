@@ -57,6 +57,32 @@ test "nor can a second column of the same name" {
   expect read_sites(text) fails Invalid { message: "two columns have the same name, on line 1" }
 }
 
+fn about_capacities(rows: Str) -> Text {
+  complaint(() => read_sites_with_capacity("name,cost,committed,capacity\n{rows}").size)
+}
+
+test "a capacity may be zero, or blank for no limit" {
+  text = "name, Capacity,cost,committed\nA,0,1,yes\nB,,1,no\nC, ,1,no\nD,\"\",1,no\nE, 7.00 ,1,no\n"
+  sites = read_sites_with_capacity(text)
+  expect sites.map(site => site.capacity) == [0, none, none, none, 7]
+  expect sites.map(site => Site { ..site, capacity: none }) == read_sites(text)
+}
+
+test "any other capacity is written as a population is" {
+  cell = each("4", "+4", "4.0", "4.000", "4.5", "-4", "-", "1e3", "none", `"1,000"`, "9".repeat(19))
+  expect about_capacities("A,1,no,{cell}")
+    == about_villages("A,{cell}").replace("population", "capacity")
+}
+
+test "a list with capacities is checked like any other" {
+  expect about_capacities("A,4.000,no,1") == about_sites("A,4.000,no")
+  expect about_capacities("A,1,no,1\nA,1,no,2") == `"A" is listed twice`
+  expect about_capacities("") == "there are no rows below the header"
+  expect read_sites_with_capacity("name,cost,committed\nA,1,no\n") fails Invalid {
+    message: "there's no capacity column",
+  }
+}
+
 fn about_survey(villages: Str, sites: Str, roads: Str) -> Text {
   complaint(() => {
     Survey.new(
