@@ -1,5 +1,6 @@
 // A slow model, which works everything out from the table of times.
 import ./region { Region }
+import ./supply { Supply }
 
 fn model_times(region: Region, depots: [Size], village: Size) -> List<Int> {
   depots.filter_map(depot => region.times[depot][village]?.units).sorted()
@@ -11,6 +12,36 @@ fn model_covers(region: Region, depots: [Size], village: Size) -> Bool {
 
 pub fn model_cost(region: Region, depots: [Size]) -> Int {
   depots.sum(depot => region.sites[depot].cost.units)
+}
+
+// The depot that's lost in each situation.
+pub fn model_situations(depots: [Size]) -> List<Size?> {
+  var situations: List<Size?> = [none]
+  for depot in depots { situations.push(depot) }
+  situations
+}
+
+pub fn model_supply(region: Region, depots: [Size], lost: Size?) -> Supply {
+  var trips = List<(Int, Size, Size)>()
+  for depot in depots.filter(depot => depot != lost) {
+    for village, time in region.times[depot] {
+      if time is some(minutes) { trips.push((minutes.units, village, depot)) }
+    }
+  }
+
+  var received = List.filled(region.villages.size, 0), within = 0
+  var handed_out = List.filled(region.sites.size, 0)
+  for (time, village, depot) in trips.sorted() {
+    while received[village] < region.villages[village].population
+        and region.sites[depot].capacity != handed_out[depot] {
+      received[village] += 1
+      handed_out[depot] += 1
+      if time <= region.limit.units { within += 1 }
+    }
+  }
+
+  supplied = received.sum()
+  Supply { within, beyond: supplied - within, nothing: region.population() - supplied, handed_out }
 }
 
 pub fn model_rank(region: Region, depots: [Size]) -> List<Int> {

@@ -1,4 +1,5 @@
 // Everything that a plan is made from and judged by. Sites and villages go by their positions.
+import ./delivery { Delivery }
 import ./survey { Cost, Money, Site, TravelTime, Village }
 
 pub data Region {
@@ -7,6 +8,8 @@ pub data Region {
   times: List<List<TravelTime?>>,  // times[site][village], or none if no road joins them
   budget: Cost,
   limit: TravelTime,
+  plans_stock: Bool = false,
+  deliveries: List<Delivery> = [],  // every trip in order, if it plans the stock
 } where times.size == sites.size and every row in times { row.size == villages.size }
 
 pub spec fn Region.time(self, site: Int, village: Int) -> TravelTime? {

@@ -1,5 +1,6 @@
 // Regions for tests.
 import random
+import ./delivery
 import ./name { Name }
 import ./region { Region }
 import ./survey { Cost, Minutes, Population, Money, Site, TravelTime, Village }
@@ -92,4 +93,27 @@ pub fn region(
   })
 
   Frozen.of(Region { villages, sites, times, budget, limit: 30 })
+}
+
+// The same region, with its stock to be planned.
+pub fn with_capacities(plain: Region, capacities: List<Population?>) -> Frozen<Region> {
+  sites =
+    List.filled_by(plain.sites.size, at => Site { ..plain.sites[at], capacity: capacities[at] })
+  Frozen.of(Region {
+    ..plain,
+    sites,
+    plans_stock: true,
+    deliveries: delivery.in_order(plain.times),
+  })
+}
+
+// Some sites hold nothing, some have no limit, and the rest can supply a village or two.
+pub fn with_random_capacities(plain: Region, seed: u32) -> Frozen<Region> {
+  var rng = random.new(~seed)
+  var capacities = List<Population?>()
+  for _ in plain.sites {
+    capacities.push(if rng.below(5) == 0 { none } else { rng.below(9) })
+  }
+
+  with_capacities(plain, capacities)
 }
