@@ -1,6 +1,7 @@
 // Gets the travel times and the old plan from the Python module, and checks what comes back.
 import glue
 import tasks
+import ./delivery
 import ./old_module { Answer, OldModule, Question }
 import ./region { Region }
 import ./survey { Minutes, Survey, TravelTime }
@@ -30,12 +31,15 @@ pub fn compute(survey: Survey) -> Baseline {
 
   times = checked_times(survey, answer.times)
     else fail OldModuleFailed { reason: "its travel times don't fit the lists" }
+  deliveries = if survey.plans_stock { delivery.in_order(times) } else { [] }
   region = Region {
     villages: survey.villages,
     sites: survey.sites,
     times,
     budget: survey.budget,
     limit: survey.limit,
+    plans_stock: survey.plans_stock,
+    deliveries,
   }
 
   old_depots = answer.chosen.filter_map(site => Size.of(site))
@@ -51,6 +55,7 @@ pub spec fn has_lists(region: Region, survey: Survey) -> Bool {
     and region.sites == survey.sites
     and region.budget == survey.budget
     and region.limit == survey.limit
+    and region.plans_stock == survey.plans_stock
 }
 
 // Whether the question holds the whole survey, in the same order, and nothing else.

@@ -1,4 +1,4 @@
-// depots --villages FILE --sites FILE --roads FILE --budget AMOUNT --limit MINUTES
+// depots --villages FILE --sites FILE --roads FILE --budget AMOUNT --limit MINUTES [--stock]
 import cli
 import io
 import system
@@ -19,6 +19,7 @@ data Options {
   roads: cli.File,     // a CSV file with the columns from, to and minutes
   budget: Amount,      // the most that the chosen sites may cost together
   limit: Amount,       // the longest trip that counts as within reach
+  stock: Bool,         // plan the kits too, going by a capacity column in the list of sites
 }
 
 type Amount = Written where it.value >= 0, "can't be negative"
@@ -48,13 +49,19 @@ fn read_list<T: Owned>(file: cli.File, parse: fn(Str) -> List<T> fails survey.In
 spec fn was_read(input: Survey, options: Options) -> Bool {
   input.budget.units == options.budget.value.units
     and input.limit.units == options.limit.value.units
+    and input.plans_stock == options.stock
     and (any io.read_text(path, _) returned text {
       path == options.villages.path()
         and survey.read_villages(text) returns list
         and list == input.villages
     })
     and (any io.read_text(path, _) returned text {
-      path == options.sites.path() and survey.read_sites(text) returns list and list == input.sites
+      path == options.sites.path()
+        and if options.stock {
+          survey.read_sites_with_capacity(text) returns list and list == input.sites
+        } else {
+          survey.read_sites(text) returns list and list == input.sites
+        }
     })
     and (any io.read_text(path, _) returned text {
       path == options.roads.path() and survey.read_roads(text) returns list and list == input.roads
@@ -65,11 +72,16 @@ fn read_survey(options: Options) -> Survey {
   claim if succeeds { was_read(result, options) }
 
   villages = read_list(options.villages, survey.read_villages)
-  sites = read_list(options.sites, survey.read_sites)
+  sites = if options.stock {
+    read_list(options.sites, survey.read_sites_with_capacity)
+  } else {
+    read_list(options.sites, survey.read_sites)
+  }
+
   roads = read_list(options.roads, survey.read_roads)
   budget = Money.units(options.budget.value.units)
   limit = Minutes.units(options.limit.value.units)
-  Survey.new(villages, sites, roads, budget, limit) catch e {
+  Survey.new(villages, sites, roads, budget, limit, options.stock) catch e {
     fail Failure { cause: :bad_input, message: e.message }
   }
 }

@@ -401,3 +401,128 @@ test "a reader that goes away ends the tool with 141" with scenarios {
     expect process.wait_for_exit(1m) == 141
   })
 }
+
+// Like `with_lists`, but each site's row ends with its capacity.
+fn with_capacities(villages: Str, sites: Str, roads: Str, scene: fn()) {
+  with_lists(villages, "", roads, () => {
+    write_file("sites.csv", "name,cost,committed,capacity\n{sites}")
+    scene()
+  })
+}
+
+const town_sites = "Shed,1,no,200\nHut,1,no,200\nBarn,1,no,1000\nHall,1,no,800\nFort,1,no,\n"
+const town_roads = "Town,Shed,5\nTown,Hut,6\nTown,Barn,20\nTown,Hall,30\nTown,Fort,31\n"
+
+test "without --stock, capacities are ignored, even bad ones" with scenarios {
+  expected = """
+    1,000 people in 1 village, a budget of 2.00 and a limit of 30 minutes
+
+                                     Old plan  New plan
+    Depots                                  1         2
+    Cost                                 1.00      2.00
+    People within the limit             1,000     1,000
+      whichever depot is lost               0     1,000
+    Person-minutes to the primary    5,000.00  5,000.00
+      average minutes                    5.00      5.00
+      people left out, with no road         0         0
+    Person-minutes to the backup         0.00  6,000.00
+      average minutes                       -      6.00
+      people left out, with no road     1,000         0
+
+    Sites
+    Site  Cost  Old plan  New plan
+    Shed  1.00  open      open
+    Hut   1.00  -         open
+
+    Assignments under the old plan
+    Village  People  Primary  Minutes  Backup  Minutes  Within the limit
+    Town      1,000  Shed        5.00  -             -  primary only
+
+    Assignments under the new plan
+    Village  People  Primary  Minutes  Backup  Minutes  Within the limit
+    Town      1,000  Shed        5.00  Hut        6.00  both
+
+    """
+  sites = "Shed,1,no,small\nHut,1,no,-5\nBarn,1,no,1.000\nHall,1,no,800\nFort,1,no,\n"
+  with_capacities("Town,1000\n", sites, town_roads, () => {
+    expect run_command(usual) == CommandResult { stdout: expected }
+  })
+}
+
+test "--stock refuses a bad capacity, or a list without them" with scenarios {
+  with_capacities("Town,1000\n", town_sites.replace("1000", "1.000"), town_roads, () => {
+    expect run_command("{usual} --stock")
+      == refused("sites.csv: capacity: must be a whole number, on line 4")
+
+    write_file("sites.csv", "name,cost,committed,size\n{town_sites}")
+    expect run_command("{usual} --stock") == refused("sites.csv: there's no capacity column")
+  })
+}
+
+test "--stock reports the supply, the stock and each loss, even of a commitment" with scenarios {
+  expected = """
+    127 people in 4 villages, a budget of 4.00 and a limit of 20 minutes
+
+                                     Old plan  New plan
+    Depots                                  4         4
+    Cost                                 4.00      4.00
+    People within the limit               120       120
+      whichever depot is lost             120       120
+    Person-minutes to the primary      660.00    660.00
+      average minutes                    5.50      5.50
+      people left out, with no road         7         7
+    Person-minutes to the backup     1,800.00  1,800.00
+      average minutes                   15.00     15.00
+      people left out, with no road         7         7
+
+    Sites
+    Site  Cost  Old plan   New plan
+    Yard  1.00  committed  committed
+    Mid   1.00  committed  committed
+    Mill  1.00  committed  committed
+    Fort  1.00  committed  committed
+
+    Assignments under the old plan
+    Village  People  Primary  Minutes  Backup  Minutes  Within the limit
+    West         60  Yard        1.00  Mid       10.00  both
+    East         60  Mid        10.00  Mill      20.00  both
+    Ruin          0  Mid         1.00  Yard      12.00  both
+    Rock          7  -              -  -             -  neither
+
+    Assignments under the new plan
+    Village  People  Primary  Minutes  Backup  Minutes  Within the limit
+    West         60  Yard        1.00  Mid       10.00  both
+    East         60  Mid        10.00  Mill      20.00  both
+    Ruin          0  Mid         1.00  Yard      12.00  both
+    Rock          7  -              -  -             -  neither
+
+    Supply
+                                      Old plan  New plan
+    People supplied within the limit       110       110
+      at worst                              30        30
+    People with nothing                      7         7
+      at worst                              52        52
+    Kits to stock                          155       155
+
+    Stock under the new plan
+    Depot  Capacity  Usual  Stock  When lost
+    Yard          0      0      0  -
+    Mid          80     80     80  -
+    Mill         30     30     30  -
+    Fort         45     10     45  Mid
+
+    Losses under the new plan
+    Depot lost  Within the limit  Beyond it  With nothing
+    Yard                     110         10             7
+    Mid                       30         45            52
+    Mill                      80         40             7
+    Fort                     110          0            17
+
+    """
+  sites = "Yard,1,yes,0\nMid,1,yes,80\nMill,1,yes,30\nFort,1,yes,45\n"
+  roads = "West,Yard,1\nWest,Mid,10\nEast,Mid,10\nEast,Mill,20\nWest,Fort,20.01\nRuin,Mid,1\n"
+  with_capacities("West,60\nEast,60\nRuin,0\nRock,7\n", sites, roads, () => {
+    expect run_command("{lists} --budget 4 --limit 20 --stock")
+      == CommandResult { stdout: expected, stderr: "depots: warning: no road leads to Rock\n" }
+  })
+}

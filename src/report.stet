@@ -4,16 +4,26 @@ import ./assignment { Assignment, Trip, is_within }
 import ./plan { Plan }
 import ./region { Region }
 import ./score { Score }
+import ./shortfall { Shortfall }
+import ./stock { Outlook }
 import ./survey { Minutes }
 
 pub fn compare(old_plan: Plan, new_plan: Plan) -> Text {
-  [
+  var parts: List<Text> = [
     "{heading(old_plan.region)}\n",
-    summary(old_plan, new_plan),
+    side_by_side(figures(old_plan), figures(new_plan)),
     "Sites\n{sites(old_plan, new_plan)}",
     "Assignments under the old plan\n{assignments(old_plan)}",
     "Assignments under the new plan\n{assignments(new_plan)}",
-  ].join("\n")
+  ]
+  if new_plan.region.plans_stock {
+    outlook = Outlook.of(new_plan)
+    parts.push("Supply\n{side_by_side(supply_figures(old_plan), supply_figures(new_plan))}")
+    parts.push("Stock under the new plan\n{stocks(new_plan.region, outlook)}")
+    parts.push("Losses under the new plan\n{losses(new_plan.region, outlook)}")
+  }
+
+  parts.join("\n")
 }
 
 fn heading(region: Region) -> Text {
@@ -23,12 +33,9 @@ fn heading(region: Region) -> Text {
   "{people} in {villages}, a budget of {amount(region.budget)} and a limit of {limit} minutes"
 }
 
-fn summary(old_plan: Plan, new_plan: Plan) -> Text {
+fn side_by_side(old_figures: [(Text, Text)], new_figures: [(Text, Text)]) -> Text {
   var rows: List<List<Text>> = [["", "Old plan", "New plan"]]
-  new_figures = figures(new_plan)
-  for at, (label, old_figure) in figures(old_plan) {
-    rows.push([label, old_figure, new_figures[at].1])
-  }
+  for at, (label, old_figure) in old_figures { rows.push([label, old_figure, new_figures[at].1]) }
 
   unicode.format_table(rows, [:left, :right, :right])
 }
@@ -110,4 +117,47 @@ fn trip_cells(region: Region, trip: Trip?) -> (Text, Text) {
 fn reach(region: Region, assignment: Assignment) -> Text {
   if is_within(assignment.backup, region.limit) { return "both" }
   if is_within(assignment.primary, region.limit) { "primary only" } else { "neither" }
+}
+
+fn supply_figures(plan: Plan) -> List<(Text, Text)> {
+  outlook = Outlook.of(plan)
+  worst = Shortfall.of(plan)
+  [
+    ("People supplied within the limit", outlook.usual.within.with_commas()),
+    ("  at worst", (plan.region.population() - worst.not_within).with_commas()),
+    ("People with nothing", outlook.usual.nothing.with_commas()),
+    ("  at worst", worst.nothing.with_commas()),
+    ("Kits to stock", outlook.total_stock().text().with_commas()),
+  ]
+}
+
+fn stocks(region: Region, outlook: Outlook) -> Text {
+  var rows: List<List<Text>> = [["Depot", "Capacity", "Usual", "Stock", "When lost"]]
+  for depot in outlook.losses.map(loss => loss.depot) {
+    site = region.sites[depot]
+    needed = outlook.stock(depot)
+    rows.push([
+      Text(site.name),
+      if site.capacity is some(kits) { kits.with_commas() } else { "-" },
+      outlook.usual.handed_out[depot].with_commas(),
+      needed.kits.with_commas(),
+      if needed.when_lost is some(lost) { Text(region.sites[lost].name) } else { "-" },
+    ])
+  }
+
+  unicode.format_table(rows, [:left, :right, :right, :right])
+}
+
+fn losses(region: Region, outlook: Outlook) -> Text {
+  var rows: List<List<Text>> = [["Depot lost", "Within the limit", "Beyond it", "With nothing"]]
+  for loss in outlook.losses {
+    rows.push([
+      Text(region.sites[loss.depot].name),
+      loss.supply.within.with_commas(),
+      loss.supply.beyond.with_commas(),
+      loss.supply.nothing.with_commas(),
+    ])
+  }
+
+  unicode.format_table(rows, [:left, :right, :right, :right])
 }

@@ -35,3 +35,28 @@ test "shows missing roads, commitments, and a plan with no depots" {
 
     """
 }
+
+test "with no depots, everyone has nothing, and two tables have only their headings" {
+  plan = Plan.new(samples.with_capacities(samples.region([1000], [[10]], budget: 0), [none]), [])
+  expect compare(plan, plan).cut_text("\n\nSupply\n").1 == """
+                                      Old plan  New plan
+    People supplied within the limit         0         0
+      at worst                               0         0
+    People with nothing                  1,000     1,000
+      at worst                           1,000     1,000
+    Kits to stock                            0         0
+
+    Stock under the new plan
+    Depot  Capacity  Usual  Stock  When lost
+
+    Losses under the new plan
+    Depot lost  Within the limit  Beyond it  With nothing
+
+    """
+}
+
+test "the kits to stock are exact, even if they don't fit in 64 bits" {
+  plain = samples.region([Int.max_value()], [[0], [0], [0]], budget: 3)
+  plan = Plan.new(samples.with_capacities(plain, [Int.max_value(), none, none]), [0, 1, 2])
+  expect compare(plan, plan).contains("  18,446,744,073,709,551,614\n")
+}

@@ -42,6 +42,7 @@ pub type Survey {
   pub readonly roads: List<Road>,
   pub readonly budget: Cost,
   pub readonly limit: TravelTime,
+  pub readonly plans_stock: Bool,
 }
 
 pub fn Survey.new(
@@ -50,6 +51,7 @@ pub fn Survey.new(
   take roads: List<Road>,
   budget: Cost,
   limit: TravelTime,
+  plans_stock: Bool = false,
 ) -> Survey {
   claim if succeeds {
     result.villages == old villages
@@ -57,6 +59,7 @@ pub fn Survey.new(
       and result.roads == old roads
       and result.budget == budget
       and result.limit == limit
+      and result.plans_stock == plans_stock
   }
 
   road_ends = roads.flat_map(road => [road.from, road.to])
@@ -75,7 +78,7 @@ pub fn Survey.new(
     fail Invalid { message: "the committed sites cost {committed}, but the budget is {budget}" }
   }
 
-  Survey { villages, sites, roads, budget, limit }
+  Survey { villages, sites, roads, budget, limit, plans_stock }
 }
 
 fn check_capitals(names: [Name]) {

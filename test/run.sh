@@ -27,6 +27,9 @@ plan_example() {
 expect_exit 0 plan_example --budget 10000 --limit 40
 diff "$example/report.txt" out
 
+expect_exit 0 plan_example --budget 10000 --limit 40 --stock
+diff "$example/report-with-stock.txt" out
+
 expect_exit 2 plan_example --budget 3999.99 --limit 40
 expect_text err 'the committed sites cost 4000.00'
 
