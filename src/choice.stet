@@ -4,7 +4,7 @@ part proofs/choice
 import ./plan { Plan, nearest_two, nearest_two_is_unique }
 import ./priorities { Measure, is_preferred, rank, rank_of, share, total }
 import ./region { Region }
-import ./search { Candidate, is_allowed, is_local_best, is_partial }
+import ./search { Candidate, Judge, is_allowed, is_local_best, is_partial }
 
 pub const max_uncommitted = 20  // This limit comes from the owner.
 
@@ -61,8 +61,9 @@ fn best_plan(old_plan: Plan) -> Plan {
   }
 
   proof part_costs_no_more(region, committed, old_plan.depots)
-  best = best_extension(Plan.new(region, committed), uncommitted, old_plan)
-    else panic("the old plan keeps the rules")
+  judge = Judge.new(old_plan)
+  start = Candidate.new(old_plan)
+  found = best_extension(Plan.new(region, committed), uncommitted, start, judge, old_plan)
   prove every other: AnySites {
     if region.are_different_sites(other.depots)
         and region.keeps_rules(other.depots, old_plan.depots) {
@@ -70,20 +71,30 @@ fn best_plan(old_plan: Plan) -> Plan {
     }
   }
 
-  if best.rank < Candidate.new(old_plan).rank { best.plan } else { old_plan }
+  if found is some(best) and best.rank < start.rank { best.plan } else { old_plan }
 }
 
 // Returns the best way to add some of the undecided sites to the plan, or none if no way keeps the
-// rules.
-fn best_extension(take plan: Plan, undecided: [Size], old_plan: Plan) -> Candidate? {
+// rules and clears the bar, by a better rank or else by fewer depots.
+fn best_extension(
+  take plan: Plan,
+  undecided: [Size],
+  bar: Candidate,
+  judge: Judge,
+  old_plan: Plan,
+) -> Candidate? {
+  proved require judge.is_for(old_plan)
   proved require is_partial(plan, old_plan) and plan.region.fits_budget(plan.depots)
   proved require is_rising(undecided) and every site in undecided { not plan.depots.has(site) }
   claim if result is some(best) {
-    is_allowed(best.plan, old_plan) and extends(best.plan.depots, old plan.depots, undecided)
+    is_allowed(best.plan, old_plan)
+      and extends(best.plan.depots, old plan.depots, undecided)
+      and clears(old_plan.region, best.plan.depots, bar.plan)
   }
 
   claim every other: AnySites {
-    if is_rival(other.depots, old plan.depots, undecided, old_plan) {
+    if is_rival(other.depots, old plan.depots, undecided, old_plan)
+        and clears(old_plan.region, other.depots, bar.plan) {
       result is some(best) and not is_preferred(old_plan.region, other.depots, best.plan.depots)
     }
   }
@@ -98,7 +109,8 @@ fn best_extension(take plan: Plan, undecided: [Size], old_plan: Plan) -> Candida
     }
 
     if not search.dropped_villages(plan, old_plan).is_empty() { return none }
-    return Candidate.new(plan)
+    has_fewer = plan.depots.size < bar.plan.depots.size
+    return judge.weigh(plan, bar, wins_tie: has_fewer)
   }
 
   is_affordable = plan.cost() + plan.region.sites[site].cost <= plan.region.budget
@@ -116,16 +128,13 @@ fn best_extension(take plan: Plan, undecided: [Size], old_plan: Plan) -> Candida
     }
   }
 
-  if not is_affordable { return best_extension(plan, undecided[1..], old_plan) }
+  with_site = if is_affordable {
+    best_extension(plan.opening(site), undecided[1..], bar, judge, old_plan)
+  } else {
+    none
+  }
 
-  with_site = best_extension(plan.opening(site), undecided[1..], old_plan)
-  without_site = best_extension(plan, undecided[1..], old_plan)
-  better_of(with_site, without_site)  // This is the first-listed site at which they differ.
-}
-
-// A tie goes to the one with fewer depots, and then to the first.
-fn better_of(take first: Candidate?, take second: Candidate?) -> Candidate? {
-  one = first else return second
-  other = second else return one
-  if (other.rank, other.plan.depots.size) < (one.rank, one.plan.depots.size) { other } else { one }
+  // The plan with the site wins a tie, since this is the first-listed site at which they differ.
+  leader = with_site else return best_extension(plan, undecided[1..], bar, judge, old_plan)
+  best_extension(plan, undecided[1..], leader, judge, old_plan) else leader
 }

@@ -27,6 +27,13 @@ test "and then to the first site at which they differ, whatever the later ones a
   expect chosen(samples.region([5, 5, 5, 5], times, budget: 2), [1]) == [0, 3]
 }
 
+test "the old plan's backups are kept, though two warehouses would leave nobody with nothing" {
+  plain = samples.region([100], [[1], [2], [31], [32]], budget: 2)
+  region = samples.with_capacities(plain, [20, 10, none, none])
+  expect chosen(region, [0, 1]) == [0, 1]
+  expect chosen(region, [0]) == [0, 2]  // With no backup to keep, the coverage still binds.
+}
+
 fn model_choice(region: Region, old_depots: List<Size>) -> List<Size> {
   allowed = every_set_of_sites(region).filter(depots => model_allows(region, depots, old_depots))
   allowed.min_by(depots => {
@@ -42,7 +49,7 @@ test "from any start, a district gets the best of all the plans that keep the ru
     samples.region_with_dear_sites(seed),
     samples.region_with_islands(seed),
   ]
-  for region in regions {
+  for region in regions + regions.map(plain => samples.with_random_capacities(plain, seed)) {
     starts = every_set_of_sites(region).filter(depots => model_allows(region, depots, []))
     old_depots = rng.choice(starts) else panic("the commitments fit the budget")
     expect chosen(region, old_depots) == model_choice(region, old_depots)

@@ -45,6 +45,19 @@ pub fn model_supply(region: Region, depots: [Size], lost: Size?) -> Supply {
 }
 
 pub fn model_rank(region: Region, depots: [Size]) -> List<Int> {
+  if not region.plans_stock { return model_travel_rank(region, depots) }
+
+  var most_with_nothing = 0, fewest_within = region.population()
+  for lost in model_situations(depots) {
+    situation = model_supply(region, depots, lost)
+    most_with_nothing = max(most_with_nothing, situation.nothing)
+    fewest_within = min(fewest_within, situation.within)
+  }
+
+  [most_with_nothing, -fewest_within] + model_travel_rank(region, depots)
+}
+
+pub fn model_travel_rank(region: Region, depots: [Size]) -> List<Int> {
   var rank: List<Int> = [0, 0, 0, 0, 0, 0, model_cost(region, depots)]
   for at, village in region.villages {
     is_covered = model_covers(region, depots, at)
@@ -91,6 +104,7 @@ pub fn model_allows(region: Region, depots: [Size], old_depots: [Size]) -> Bool 
 
   model_dropped(region, depots, old_depots) == 0
     and model_cost(region, depots) <= region.budget.units
+    and model_travel_rank(region, depots)[0] <= model_travel_rank(region, old_depots)[0]
 }
 
 pub fn every_set_of_sites(region: Region) -> List<List<Size>> {

@@ -1,21 +1,25 @@
 // The charity's order of priorities, for claims. It's worked out from the table of times and a list
 // of depots, so it also ranks plans that the search never builds.
 import ./assignment { Trip }
+import ./ledger
 import ./plan { Plan, nearest_two }
 import ./region { Region }
 
 // What a plan is judged by. Each is added up over all the people, and lower is better.
 pub type Measure = exposed | out_of_reach | no_primary | primary_time | no_backup | backup_time
 
-// The six measures, and then the cost. Lower is better, and a part outweighs all that follow it.
-pub type Rank = (Int, Int, Int, Int, Int, Int, Int)
+// The two shortfalls in supply, the six measures, and then the cost. Lower is better, and a part
+// outweighs all that follow it.
+pub type Rank = (Int, Int, Int, Int, Int, Int, Int, Int, Int)
 
 pub spec fn rank_of(plan: Plan) -> Rank { rank(plan.region, plan.depots) }
 
 pub spec fn rank(region: Region, depots: [Size]) -> Rank {
-  claim result.6 >= 0
+  claim result.8 >= 0
 
   (
+    if region.plans_stock { ledger.worst(region, depots, :nothing) } else { 0 },
+    if region.plans_stock { ledger.worst(region, depots, :not_within) } else { 0 },
     total(region, depots, :exposed),
     total(region, depots, :out_of_reach),
     total(region, depots, :no_primary),

@@ -78,8 +78,14 @@ pub spec fn Region.cuts_nobody_off(self, depots: [Size], old_depots: [Size]) -> 
   }
 }
 
-// The four rules for a new plan's sites.
+// The five rules for a new plan's sites.
 pub spec fn Region.keeps_rules(self, depots: [Size], old_depots: [Size]) -> Bool {
+  @is_feasible(depots, old_depots)
+    and @people_exposed(depots, @villages.size) <= @people_exposed(old_depots, @villages.size)
+}
+
+// The four of them that don't depend on a plan's score.
+pub spec fn Region.is_feasible(self, depots: [Size], old_depots: [Size]) -> Bool {
   @fits_budget(depots)
     and @keeps_commitments(depots)
     and @keeps_coverage(depots, old_depots)

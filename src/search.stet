@@ -5,11 +5,13 @@ import ./plan { Plan }
 import ./priorities { Measure, Rank, rank_of, share }
 import ./region { Region }
 import ./score { Score, share_is_scored }
+import ./shortfall { Shortfall }
 import ./survey { Money }
 
 // Makes the best allowed move again and again, until none helps. A move opens a site, closes one,
 // or does both, and when none of those helps, it may replace one depot with two sites. It has to
-// fit the budget, leave the committed sites open, and drop no village.
+// fit the budget, leave the committed sites open, drop no village, and expose no more people than
+// the old plan does.
 pub fn improve(old_plan: Plan) -> Plan {
   proved require old_plan.region.fits_budget(old_plan.depots)
   proved require old_plan.region.keeps_commitments(old_plan.depots)
@@ -23,7 +25,7 @@ pub fn improve(old_plan: Plan) -> Plan {
   loop {
     spec rank = rank_of(current)
 
-    decreases (rank.0, rank.1, rank.2, rank.3, rank.4, rank.5, rank.6)
+    decreases (rank.0, rank.1, rank.2, rank.3, rank.4, rank.5, rank.6, rank.7, rank.8)
 
     current = best_move(current, old_plan) else return current
   }
@@ -59,21 +61,43 @@ pub spec fn is_partial(plan: Plan, old_plan: Plan) -> Bool {
 }
 
 // A plan with what ranks it. Of two that serve the villages equally well, the cheaper is better.
-pub type Candidate { pub readonly plan: Plan, pub readonly rank: (Score, Money) }
-  claim @rank.0.exposed == @plan.people_exposed()
-  claim as_rank(@rank.0, @rank.1) == rank_of(@plan)
+pub type Candidate { pub readonly plan: Plan, pub readonly rank: (Shortfall, Score, Money) }
+  claim @rank.1.exposed == @plan.people_exposed()
+  claim as_rank(@rank.0, @rank.1, @rank.2) == rank_of(@plan)
 
 pub fn Candidate.new(take plan: Plan) -> Candidate {
-  rank = (Score.of_plan(plan), plan.cost())
+  rank = (Shortfall.of(plan), Score.of_plan(plan), plan.cost())
   Candidate { plan, rank }
 }
 
-fn Candidate.consider(edit self, take plan: Plan) {
-  claim identical(@plan, old plan) or identical(@plan, old @plan)
-  claim rank_of(@plan) <= rank_of(old plan) and rank_of(@plan) <= rank_of(old @plan)
+// Compares plans with the best so far.
+pub type Judge { pub readonly most_exposed: Int }
 
+pub fn Judge.new(old_plan: Plan) -> Judge {
+  claim result.is_for(old_plan)
+
+  Judge { most_exposed: Score.of_plan(old_plan).exposed }
+}
+
+pub spec fn Judge.is_for(self, old_plan: Plan) -> Bool {
+  @most_exposed == old_plan.people_exposed()
+}
+
+// Returns the plan if it's better than `best`, and exposes no more people than the old plan does.
+pub fn Judge.weigh(self, take plan: Plan, best: Candidate, wins_tie: Bool) -> Candidate? {
   other = Candidate.new(plan)
-  if other.rank < @rank { self = other }
+  if other.rank.1.exposed > @most_exposed { return none }
+  if other.rank < best.rank or (wins_tie and other.rank == best.rank) { other } else { none }
+}
+
+fn Candidate.consider(edit self, take plan: Plan, judge: Judge) {
+  spec keeps_backups = (old plan).people_exposed() <= judge.most_exposed
+
+  claim identical(@plan, old @plan) or (identical(@plan, old plan) and keeps_backups)
+  claim rank_of(@plan) <= rank_of(old @plan)
+  claim if keeps_backups { rank_of(@plan) <= rank_of(old plan) }
+
+  if judge.weigh(plan, self, wins_tie: false) is some(better) { self = better }
 }
 
 // Returns the best plan that's one move away, or none if that's no better than the current one.
@@ -84,12 +108,13 @@ fn best_move(current: Plan, old_plan: Plan) -> Plan? {
   claim if result is some(next) { rank_of(next) < rank_of(current) }
   claim if result is none { is_local_best(current, old_plan) }
 
+  judge = Judge.new(old_plan)
   start = Candidate.new(current)
   openings = openings_for(current)
   closable = current.depots.filter(depot => not current.region.sites[depot].is_committed)
 
   var best = copy start
-  try_exchanges(edit best, current, current, openings, old_plan)
+  try_exchanges(edit best, judge, current, current, openings, old_plan)
   for at, depot in closable {
     invariant is_allowed(best.plan, old_plan)
     invariant rank_of(best.plan) <= rank_of(current)
@@ -103,14 +128,14 @@ fn best_move(current: Plan, old_plan: Plan) -> Plan? {
       )
     }
 
-    try_exchanges(edit best, current.closing(depot), current, openings, old_plan)
+    try_exchanges(edit best, judge, current.closing(depot), current, openings, old_plan)
   }
 
   if best.rank < start.rank { return best.plan }
 
   prove is_local_best(current, old_plan)
   for depot in closable {
-    try_split(edit best, current.closing(depot), current, openings, old_plan)
+    try_split(edit best, judge, current.closing(depot), current, openings, old_plan)
   }
 
   if best.rank < start.rank { best.plan } else { none }
@@ -135,12 +160,13 @@ fn openings_for(current: Plan) -> List<Opening> {
 // Tries `rest`, which is the current plan less at most one depot, alone and with each closed site.
 fn try_exchanges(
   edit best: Candidate,
+  judge: Judge,
   rest: Plan,
   current: Plan,
   openings: [Opening],
   old_plan: Plan,
 ) {
-  proved require is_allowed(best.plan, old_plan)
+  proved require is_allowed(best.plan, old_plan) and judge.is_for(old_plan)
   proved require is_partial(rest, old_plan) and rest.region.fits_budget(rest.depots)
   proved require can_try(openings, rest, current)
   claim is_allowed(best.plan, old_plan)
@@ -148,7 +174,7 @@ fn try_exchanges(
   claim no_exchange_beats(rank_of(best.plan), rest.depots, current, old_plan)
 
   dropped = dropped_villages(rest, old_plan)
-  if dropped.is_empty() { best.consider(rest) }
+  if dropped.is_empty() { best.consider(rest, judge) }
 
   moved = moved_villages(rest, current)
   for at, opening in openings {
@@ -161,16 +187,25 @@ fn try_exchanges(
 
     score = exchange_score(opening, rest, current, moved)
     cost = rest.cost() + rest.region.sites[opening.site].cost
-    prove as_rank(score, cost) == priorities.rank(old_plan.region, rest.depots + [opening.site])
-    if (score, cost) < best.rank { best.consider(rest.opening(opening.site)) }
+    could_win = (Shortfall {}, score, cost) < best.rank
+    if could_win and score.exposed <= judge.most_exposed {
+      best.consider(rest.opening(opening.site), judge)
+    }
   }
 }
 
 // Tries `rest` with two closed sites. Where costs differ, two cheap sites often beat a dear one,
 // though neither does alone. Trying every pair would be slow, so the first site is picked greedily.
-fn try_split(edit best: Candidate, rest: Plan, current: Plan, openings: [Opening], old_plan: Plan) {
+fn try_split(
+  edit best: Candidate,
+  judge: Judge,
+  rest: Plan,
+  current: Plan,
+  openings: [Opening],
+  old_plan: Plan,
+) {
   proved require is_allowed(best.plan, old_plan) and is_partial(rest, old_plan)
-  proved require can_try(openings, rest, current)
+  proved require can_try(openings, rest, current) and judge.is_for(old_plan)
   claim is_allowed(best.plan, old_plan)
 
   first = first_of_pair(rest, current, openings, old_plan) else return
@@ -178,7 +213,7 @@ fn try_split(edit best: Candidate, rest: Plan, current: Plan, openings: [Opening
   dropped = dropped_villages(half, old_plan)
   for opening in openings {
     if opening.site != first and completes(half, opening.site, dropped, old_plan) {
-      best.consider(half.opening(opening.site))
+      best.consider(half.opening(opening.site), judge)
     }
   }
 }
@@ -207,7 +242,7 @@ fn first_of_pair(rest: Plan, current: Plan, openings: [Opening], old_plan: Plan)
 // Whether the plan can afford the site, and the site wins back all of the plan's dropped villages.
 fn completes(plan: Plan, site: Size, dropped: [Size], old_plan: Plan) -> Bool {
   proved require is_partial(plan, old_plan) and are_dropped(dropped, plan.depots, old_plan)
-  claim result == old_plan.region.keeps_rules(plan.depots + [site], old_plan.depots)
+  claim result == old_plan.region.is_feasible(plan.depots + [site], old_plan.depots)
 
   plan.cost() + plan.region.sites[site].cost <= plan.region.budget
     and dropped.all(village => wins_back(site, village, old_plan))

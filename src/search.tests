@@ -1,5 +1,7 @@
 import random
-import ./model { every_set_of_sites, model_allows, model_cost, model_dropped, model_rank }
+import ./model {
+  every_set_of_sites, model_allows, model_cost, model_dropped, model_rank, model_travel_rank,
+}
 import ./region { Region }
 import ./samples
 import ./survey { TravelTime }
@@ -76,6 +78,12 @@ test "opens nothing if nothing is affordable" {
   expect improved(samples.region([5], [[10]], budget: 0.99), []).is_empty()
 }
 
+test "exchanges a shed for a warehouse, but not if that takes away a backup within the limit" {
+  (minutes, second) = each((30, 2), (31, 1))
+  plain = samples.region([100], [[1], [2], [TravelTime(minutes)]], budget: 2)
+  expect improved(samples.with_capacities(plain, [20, 10, none]), [0, 1]) == [0, second]
+}
+
 fn is_one_move(from: [Size], to: [Size]) -> Bool {
   from.count(site => not to.has(site)) <= 1 and to.count(site => not from.has(site)) <= 1
 }
@@ -83,6 +91,11 @@ fn is_one_move(from: [Size], to: [Size]) -> Bool {
 test "from any start, the result keeps the rules and no single move beats it" (seed: u32) {
   check_local_best(samples.random_region(seed), seed)
   check_local_best(samples.region_with_islands(seed), seed)
+}
+
+test "that's also true when the stock is planned" (seed: u32) {
+  check_local_best(samples.with_random_capacities(samples.random_region(seed), seed), seed)
+  check_local_best(samples.with_random_capacities(samples.region_with_islands(seed), seed), seed)
 }
 
 fn check_local_best(region: Frozen<Region>, seed: u32) {
@@ -136,9 +149,9 @@ fn model_splits(region: Region, depots: [Size], old_depots: [Size]) -> List<List
   moves
 }
 
-// How many villages are dropped, and then the rank without the cost.
+// How many villages are dropped, and then the rank without the supply or the cost.
 fn model_promise(region: Region, depots: [Size], old_depots: [Size]) -> List<Int> {
-  [model_dropped(region, depots, old_depots)] + model_rank(region, depots)[..6]
+  [model_dropped(region, depots, old_depots)] + model_travel_rank(region, depots)[..6]
 }
 
 fn model_best(
@@ -178,6 +191,12 @@ test "the search ends where a model that builds every plan does" (seed: u32) {
   _ = compare_with_model(samples.random_region(seed), seed)
   _ = compare_with_model(samples.region_with_dear_sites(seed), seed)
   _ = compare_with_model(samples.region_with_islands(seed), seed)
+}
+
+test "it does when the stock is planned too" (seed: u32) {
+  for plain in [samples.random_region(seed), samples.region_with_dear_sites(seed)] {
+    _ = compare_with_model(samples.with_random_capacities(plain, seed), seed)
+  }
 }
 
 test "it also does in many regions where a depot is replaced with two" {

@@ -20,6 +20,11 @@ spec fn is_rival(other: [Size], depots: [Size], undecided: [Size], old_plan: Pla
     and old_plan.region.keeps_rules(other, old_plan.depots)
 }
 
+// Whether the depots have a better rank than the bar's, or the same rank with fewer of them.
+spec fn clears(region: Region, depots: [Size], bar: Plan) -> Bool {
+  (rank(region, depots), depots.size) < (rank_of(bar), bar.depots.size)
+}
+
 // Why it's enough to try each set of sites in one order.
 proof fn order_is_ignored(region: Region, one: [Size], other: [Size]) {
   require region.are_different_sites(one), region.are_different_sites(other)

@@ -1,8 +1,10 @@
 // What the search's proofs need, apart from the claims that its callers rely on.
 part of search
 
-spec fn as_rank(score: Score, cost: Money) -> Rank {
+spec fn as_rank(worst: Shortfall, score: Score, cost: Money) -> Rank {
   (
+    worst.nothing,
+    worst.not_within,
     score.part(:exposed),
     score.part(:out_of_reach),
     score.part(:no_primary),
