@@ -56,23 +56,26 @@ def check(region):
     assert old == sorted(model.old_plan(region, times))
     if uncommitted(region) <= 20:
         assert new == model.best_plan(region, times, old)
+    reached = model.priorities(region, times, new)
     for other in one_move_away(region, new):
         if model.keeps_rules(region, times, other, old):
-            assert model.rank(region, times, new) <= model.rank(region, times, other), other
+            assert reached <= model.priorities(region, times, other), other
     return old != new
 
 
-changed = exchanged = 0
+changes = []  # for each region, whether each way of planning it changed the old plan
 for seed in range(COUNT):
-    region = model.draw_region(random.Random(seed))
+    rng = random.Random(seed)
+    region = model.draw_region(rng)
+    regions = [region, with_21_uncommitted(region, cost=region.budget + 1)]
+    regions += [model.with_capacities(rng, plain) for plain in regions]
     try:
-        changed += check(region)
-        exchanged += check(with_21_uncommitted(region, cost=region.budget + 1))
+        changes.append([check(each) for each in regions])
     except Exception:
-        print(f"seed {seed}: {region}", file=sys.stderr)
+        print(f"seed {seed}: {regions}", file=sys.stderr)
         raise
 
-assert min(changed, exchanged) >= COUNT // 4, "too few regions gave the search anything to do"
+assert min(map(sum, zip(*changes))) >= COUNT // 4, "too few regions gave the search anything to do"
 
 # The largest totals that are accepted still come out exact.
 MOST = 2**63 - 1
@@ -87,5 +90,7 @@ for people, time in [(1, MOST), (MOST, 1), (7, MOST // 7)]:
         budget=MOST,
         limit=MOST,
     )
-    check(region)
-    check(with_21_uncommitted(region, cost=0))
+    for plain in (region, with_21_uncommitted(region, cost=0)):
+        check(plain)
+        for capacity in (None, MOST):
+            check(plain._replace(capacities=[capacity] * len(plain.sites)))

@@ -5,9 +5,13 @@ Costs and times are in hundredths. Sites and villages go by their positions in t
 from collections import namedtuple
 from itertools import combinations
 
-Region = namedtuple("Region", "villages people sites costs committed roads budget limit")
+# A region with capacities has its stock planned. A site's is None if it has no limit.
+Region = namedtuple(
+    "Region", "villages people sites costs committed roads budget limit capacities", defaults=[None]
+)
+Supply = namedtuple("Supply", "within beyond nothing handed_out")
 
-# The charity's priorities, in order. Lower is better.
+# The charity's priorities after supply, in order. Lower is better.
 Rank = namedtuple("Rank", "exposed out_of_reach no_primary primary_time no_backup backup_time cost")
 
 
@@ -42,6 +46,16 @@ def draw_region(rng):
         budget=sum(costs[site] for site in committed) + amount(cost_step, 8),
         limit=amount(time_step, 7),
     )
+
+
+def with_capacities(rng, region):
+    """Sites may hold nothing, have no limit, hold just enough for a village, or any other amount."""
+
+    def capacity():
+        amounts = [rng.randint(0, sum(region.people) // share) for share in (1, 2, 3)]
+        return rng.choice([0, None, rng.choice(region.people), *amounts])
+
+    return region._replace(capacities=[capacity() for _ in region.sites])
 
 
 def travel_times(region):
@@ -108,6 +122,37 @@ def rank(region, times, depots):
     return Rank(exposed, out_of_reach, *primary, *backup, cost(region, depots))
 
 
+def supply(region, times, depots, lost):
+    needs, handed_out, within, beyond = list(region.people), dict.fromkeys(depots, 0), 0, 0
+    remaining = [depot for depot in depots if depot != lost]
+    for time, village, depot in sorted(
+        (time, village, depot)
+        for village in range(len(region.villages))
+        for time, depot in trips(times, remaining, village)
+    ):
+        kits = needs[village]
+        if region.capacities[depot] is not None:
+            kits = min(kits, region.capacities[depot] - handed_out[depot])
+        needs[village] -= kits
+        handed_out[depot] += kits
+        within += kits if time <= region.limit else 0
+        beyond += kits if time > region.limit else 0
+    return Supply(within, beyond, sum(needs), handed_out)
+
+
+def situations(region, times, depots):
+    """Returns the supply for each depot lost, in the order of the sites, after that for None."""
+    return {lost: supply(region, times, depots, lost) for lost in [None, *sorted(depots)]}
+
+
+def priorities(region, times, depots):
+    """The whole order, which begins with supply if the stock is planned. Lower is better."""
+    if region.capacities is None:
+        return rank(region, times, depots)
+    within, _, nothing, _ = zip(*situations(region, times, depots).values())
+    return max(nothing), -min(within), *rank(region, times, depots)
+
+
 def covered(region, times, depots):
     return {
         village
@@ -127,6 +172,7 @@ def keeps_rules(region, times, depots, old_depots):
         and set(region.committed) <= set(depots)
         and covered(region, times, old_depots) <= covered(region, times, depots)
         and connected(region, times, old_depots) <= connected(region, times, depots)
+        and rank(region, times, depots).exposed <= rank(region, times, old_depots).exposed
     )
 
 
@@ -136,7 +182,8 @@ def best_plan(region, times, old_depots):
 
     def order(depots):
         are_closed = [site not in depots for site in sites]
-        return rank(region, times, depots), set(depots) != set(old_depots), len(depots), are_closed
+        is_new = set(depots) != set(old_depots)
+        return priorities(region, times, depots), is_new, len(depots), are_closed
 
     plans = (list(plan) for size in range(len(sites) + 1) for plan in combinations(sites, size))
     return min((plan for plan in plans if keeps_rules(region, times, plan, old_depots)), key=order)

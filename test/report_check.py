@@ -24,7 +24,12 @@ def command_for(region):
     command = [os.environ["PROGRAM"]]
     command += ["--budget", decimal(region.budget), "--limit", decimal(region.limit)]
     command += write_csv("villages", ["name", "population"], zip(region.villages, region.people))
-    command += write_csv("sites", ["name", "cost", "committed"], sites)
+    if region.capacities is None:
+        command += write_csv("sites", ["name", "cost", "committed"], sites)
+    else:
+        sites = [(*site, capacity) for site, capacity in zip(sites, region.capacities, strict=True)]
+        command += write_csv("sites", ["name", "cost", "committed", "capacity"], sites)
+        command += ["--stock"]
     command += write_csv("roads", ["from", "to", "minutes"], roads)
     return command
 
@@ -63,12 +68,20 @@ def check_report(region, times, report):
         [["Assignments under the old plan"], *assignment_rows(region, times, old)],
         [["Assignments under the new plan"], *assignment_rows(region, times, new)],
     ]
+    if region.capacities is not None:
+        before, after = (model.situations(region, times, depots) for depots in (old, new))
+        supply_rows = zip(SUPPLY_LABELS, supply_figures(before), supply_figures(after))
+        expected += [
+            [["Supply"], ["Old plan", "New plan"], *supply_rows],
+            [["Stock under the new plan"], *stock_rows(region, after)],
+            [["Losses under the new plan"], *loss_rows(region, after)],
+        ]
     for section, expected_section in zip(sections, expected, strict=True):
         for row, expected_row in zip(section, expected_section, strict=True):
             assert row == list(expected_row), f"expected {expected_row}, but got {row}"
 
     assert model.keeps_rules(region, times, old, old) and model.keeps_rules(region, times, new, old)
-    assert model.rank(region, times, new) <= model.rank(region, times, old)
+    assert model.priorities(region, times, new) <= model.priorities(region, times, old)
     return old, new
 
 
@@ -126,3 +139,37 @@ def assignment_rows(region, times, depots):
 
 
 REACH = ["neither", "primary only", "both"]
+
+SUPPLY_LABELS = [
+    "People supplied within the limit",
+    "at worst",
+    "People with nothing",
+    "at worst",
+    "Kits to stock",
+]
+
+
+def stock(situations, depot):
+    return max(supply.handed_out[depot] for supply in situations.values())
+
+
+def supply_figures(situations):
+    within, _, nothing, _ = zip(*situations.values())
+    kits = sum(stock(situations, depot) for depot in situations[None].handed_out)
+    return [f"{count:,}" for count in (within[0], min(within), nothing[0], max(nothing), kits)]
+
+
+def stock_rows(region, situations):
+    yield ["Depot", "Capacity", "Usual", "Stock", "When lost"]
+    for depot, usual in sorted(situations[None].handed_out.items()):
+        kits, capacity = stock(situations, depot), region.capacities[depot]
+        lost = next(lost for lost in situations if situations[lost].handed_out[depot] == kits)
+        counts = ["-" if count is None else f"{count:,}" for count in (capacity, usual, kits)]
+        yield [region.sites[depot], *counts, "-" if lost is None else region.sites[lost]]
+
+
+def loss_rows(region, situations):
+    yield ["Depot lost", "Within the limit", "Beyond it", "With nothing"]
+    for lost, supply in situations.items():
+        if lost is not None:
+            yield [region.sites[lost], *(f"{count:,}" for count in supply[:3])]
