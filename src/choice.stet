@@ -61,9 +61,9 @@ fn best_plan(old_plan: Plan) -> Plan {
   }
 
   proof part_costs_no_more(region, committed, old_plan.depots)
-  judge = Judge.new(old_plan)
+  var judge = Judge.new(old_plan)
   start = Candidate.new(old_plan)
-  found = best_extension(Plan.new(region, committed), uncommitted, start, judge, old_plan)
+  found = best_extension(Plan.new(region, committed), uncommitted, start, edit judge, old_plan)
   prove every other: AnySites {
     if region.are_different_sites(other.depots)
         and region.keeps_rules(other.depots, old_plan.depots) {
@@ -80,7 +80,7 @@ fn best_extension(
   take plan: Plan,
   undecided: [Size],
   bar: Candidate,
-  judge: Judge,
+  edit judge: Judge,
   old_plan: Plan,
 ) -> Candidate? {
   proved require judge.is_for(old_plan)
@@ -129,12 +129,12 @@ fn best_extension(
   }
 
   with_site = if is_affordable {
-    best_extension(plan.opening(site), undecided[1..], bar, judge, old_plan)
+    best_extension(plan.opening(site), undecided[1..], bar, edit judge, old_plan)
   } else {
     none
   }
 
   // The plan with the site wins a tie, since this is the first-listed site at which they differ.
-  leader = with_site else return best_extension(plan, undecided[1..], bar, judge, old_plan)
-  best_extension(plan, undecided[1..], leader, judge, old_plan) else leader
+  leader = with_site else return best_extension(plan, undecided[1..], bar, edit judge, old_plan)
+  best_extension(plan, undecided[1..], leader, edit judge, old_plan) else leader
 }

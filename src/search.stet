@@ -71,12 +71,13 @@ pub fn Candidate.new(take plan: Plan) -> Candidate {
 }
 
 // Compares plans with the best so far.
-pub type Judge { pub readonly most_exposed: Int }
+pub type Judge { pub readonly most_exposed: Int, blame: List<Int> }
 
 pub fn Judge.new(old_plan: Plan) -> Judge {
   claim result.is_for(old_plan)
 
-  Judge { most_exposed: Score.of_plan(old_plan).exposed }
+  blame = List.filled(old_plan.region.sites.size, 0)
+  Judge { most_exposed: Score.of_plan(old_plan).exposed, blame }
 }
 
 pub spec fn Judge.is_for(self, old_plan: Plan) -> Bool {
@@ -84,14 +85,20 @@ pub spec fn Judge.is_for(self, old_plan: Plan) -> Bool {
 }
 
 // Returns the plan if it's better than `best`, and exposes no more people than the old plan does.
-pub fn Judge.weigh(self, take plan: Plan, best: Candidate, wins_tie: Bool) -> Candidate? {
-  other = Candidate.new(plan)
-  if other.rank.1.exposed > @most_exposed { return none }
-  if other.rank < best.rank or (wins_tie and other.rank == best.rank) { other } else { none }
+pub fn Judge.weigh(edit self, take plan: Plan, best: Candidate, wins_tie: Bool) -> Candidate? {
+  score = Score.of_plan(plan)
+  if score.exposed > @most_exposed { return none }
+
+  // Supply takes the longest to work out, so what would settle a tie in it is compared first.
+  cost = plan.cost()
+  (bar, best_score, best_cost) = best.rank
+  wins_otherwise = (score, cost, not wins_tie) < (best_score, best_cost, true)
+  worst = try Shortfall.if_it_beats(plan, bar, wins_otherwise, edit @blame)
+  Candidate { plan, rank: (worst, score, cost) }
 }
 
-fn Candidate.consider(edit self, take plan: Plan, judge: Judge) {
-  spec keeps_backups = (old plan).people_exposed() <= judge.most_exposed
+fn Candidate.consider(edit self, take plan: Plan, edit judge: Judge) {
+  spec keeps_backups = (old plan).people_exposed() <= (old judge).most_exposed
 
   claim identical(@plan, old @plan) or (identical(@plan, old plan) and keeps_backups)
   claim rank_of(@plan) <= rank_of(old @plan)
@@ -108,13 +115,13 @@ fn best_move(current: Plan, old_plan: Plan) -> Plan? {
   claim if result is some(next) { rank_of(next) < rank_of(current) }
   claim if result is none { is_local_best(current, old_plan) }
 
-  judge = Judge.new(old_plan)
+  var judge = Judge.new(old_plan)
   start = Candidate.new(current)
   openings = openings_for(current)
   closable = current.depots.filter(depot => not current.region.sites[depot].is_committed)
 
   var best = copy start
-  try_exchanges(edit best, judge, current, current, openings, old_plan)
+  try_exchanges(edit best, edit judge, current, current, openings, old_plan)
   for at, depot in closable {
     invariant is_allowed(best.plan, old_plan)
     invariant rank_of(best.plan) <= rank_of(current)
@@ -128,14 +135,14 @@ fn best_move(current: Plan, old_plan: Plan) -> Plan? {
       )
     }
 
-    try_exchanges(edit best, judge, current.closing(depot), current, openings, old_plan)
+    try_exchanges(edit best, edit judge, current.closing(depot), current, openings, old_plan)
   }
 
   if best.rank < start.rank { return best.plan }
 
   prove is_local_best(current, old_plan)
   for depot in closable {
-    try_split(edit best, judge, current.closing(depot), current, openings, old_plan)
+    try_split(edit best, edit judge, current.closing(depot), current, openings, old_plan)
   }
 
   if best.rank < start.rank { best.plan } else { none }
@@ -160,7 +167,7 @@ fn openings_for(current: Plan) -> List<Opening> {
 // Tries `rest`, which is the current plan less at most one depot, alone and with each closed site.
 fn try_exchanges(
   edit best: Candidate,
-  judge: Judge,
+  edit judge: Judge,
   rest: Plan,
   current: Plan,
   openings: [Opening],
@@ -174,7 +181,7 @@ fn try_exchanges(
   claim no_exchange_beats(rank_of(best.plan), rest.depots, current, old_plan)
 
   dropped = dropped_villages(rest, old_plan)
-  if dropped.is_empty() { best.consider(rest, judge) }
+  if dropped.is_empty() { best.consider(rest, edit judge) }
 
   moved = moved_villages(rest, current)
   for at, opening in openings {
@@ -189,7 +196,7 @@ fn try_exchanges(
     cost = rest.cost() + rest.region.sites[opening.site].cost
     could_win = (Shortfall {}, score, cost) < best.rank
     if could_win and score.exposed <= judge.most_exposed {
-      best.consider(rest.opening(opening.site), judge)
+      best.consider(rest.opening(opening.site), edit judge)
     }
   }
 }
@@ -198,7 +205,7 @@ fn try_exchanges(
 // though neither does alone. Trying every pair would be slow, so the first site is picked greedily.
 fn try_split(
   edit best: Candidate,
-  judge: Judge,
+  edit judge: Judge,
   rest: Plan,
   current: Plan,
   openings: [Opening],
@@ -213,7 +220,7 @@ fn try_split(
   dropped = dropped_villages(half, old_plan)
   for opening in openings {
     if opening.site != first and completes(half, opening.site, dropped, old_plan) {
-      best.consider(half.opening(opening.site), judge)
+      best.consider(half.opening(opening.site), edit judge)
     }
   }
 }

@@ -23,6 +23,35 @@ pub fn Shortfall.of(plan: Plan) -> Shortfall {
   worst
 }
 
+// Returns the plan's shortfall, or none as soon as one situation shows that it doesn't beat the
+// bar. Most plans fail by the same few losses, so those are tried first. `blame` counts how many
+// plans the loss of each site has ruled out, and only affects the speed.
+pub fn Shortfall.if_it_beats(
+  plan: Plan,
+  bar: Shortfall,
+  wins_tie: Bool,
+  edit blame: [Int],
+) -> Shortfall? {
+  var worst = Shortfall {}
+  if not worst.beats(bar, wins_tie) { return none }
+  if not plan.region.plans_stock { return worst }
+
+  for depot in plan.depots.sorted_by(depot => -blame[depot]) {
+    worst = worst.including(Supply.of(plan.region, plan.depots, lost: depot))
+    if not worst.beats(bar, wins_tie) {
+      blame[depot] += 1
+      return none
+    }
+  }
+
+  worst = worst.including(Supply.of(plan.region, plan.depots, lost: none))
+  if worst.beats(bar, wins_tie) { worst } else { none }
+}
+
+fn Shortfall.beats(self, bar: Shortfall, wins_tie: Bool) -> Bool {
+  self < bar or (wins_tie and self == bar)
+}
+
 fn Shortfall.including(self, situation: Supply) -> Shortfall {
   Shortfall {
     nothing: max(@nothing, situation.nothing),

@@ -1,3 +1,5 @@
+import random
+import ./model { every_set_of_sites }
 import ./samples
 
 test "each count has its own worst situation" {
@@ -10,4 +12,22 @@ test "with no depots everyone has nothing, which only counts if the stock is pla
   expect Shortfall.of(Plan.new(plain, [])) == Shortfall {}
   expect Shortfall.of(Plan.new(samples.with_capacities(plain, [none]), []))
     == Shortfall { nothing: 10, not_within: 10 }
+}
+
+test "giving up early only rules out the plans that don't beat the bar" (
+  seed: u32,
+  wins_tie: Bool,
+) {
+  var rng = random.new(seed)
+  region = samples.with_random_capacities(samples.random_region(seed), seed)
+  plans = every_set_of_sites(region).map(depots => Plan.new(region, depots))
+  bar = Shortfall.of(try rng.choice(plans))
+
+  var blame = List.filled(region.sites.size, 0)
+  for plan in plans {
+    worst = Shortfall.of(plan)
+    is_better = if wins_tie { worst <= bar } else { worst < bar }
+    expect Shortfall.if_it_beats(plan, bar, wins_tie, edit blame)
+      == if is_better { worst } else { none }
+  }
 }

@@ -26,10 +26,13 @@ pub fn hand_out(region: Region, kits: [Int]) -> Supply {
   var within = 0, beyond = 0, nothing = region.population()
   for delivery in region.deliveries {
     given = min(needs[delivery.village], left[delivery.site])
+    if given == 0 { continue }
+
     needs[delivery.village] -= given
     left[delivery.site] -= given
     nothing -= given
     if delivery.minutes <= region.limit { within += given } else { beyond += given }
+    if nothing == 0 or (left[delivery.site] == 0 and left.all(held => held == 0)) { break }
   }
 
   handed_out = List.filled_by(kits.size, site => kits[site] - left[site])

@@ -43,3 +43,9 @@ times = [[time_between(site, village) for village in places] for site in costs]
 report, _ = run_program(region)
 old, new = check_report(region, times, report)
 assert model.rank(region, times, new).exposed < model.rank(region, times, old).exposed
+
+# The depots that the budget pays for hold about one and a half kits for each person.
+share = sum(people) * 400 // region.budget
+region = region._replace(capacities=[rng.randint(share, 2 * share) for _ in costs])
+old, new = check_report(region, times, run_program(region)[0])
+assert model.priorities(region, times, new)[:2] < model.priorities(region, times, old)[:2]
