@@ -1,6 +1,7 @@
 // Chooses the new plan, which for a district is the best of all.
 part proofs/choice
 
+import ./ledger
 import ./plan { Plan, nearest_two, nearest_two_is_unique }
 import ./priorities { Measure, is_preferred, rank, rank_of, share, total }
 import ./region { Region }
@@ -86,6 +87,7 @@ fn best_extension(
   proved require judge.is_for(old_plan)
   proved require is_partial(plan, old_plan) and plan.region.fits_budget(plan.depots)
   proved require is_rising(undecided) and every site in undecided { not plan.depots.has(site) }
+  claim judge.is_for(old_plan)
   claim if result is some(best) {
     is_allowed(best.plan, old_plan)
       and extends(best.plan.depots, old plan.depots, undecided)

@@ -12,6 +12,8 @@ pub spec data Ledger {
 
 // The kits that each site can hand out in a situation. A kit for everyone is as good as no limit.
 pub spec fn full_depots(region: Region, depots: [Size], lost: Size?) -> [Int] {
+  claim result.size == region.sites.size and every held in result { held >= 0 }
+
   range_list(0, region.sites.size).map(site => {
     if depots.has(site) and lost != site { room(region, site) } else { 0 }
   })
@@ -58,6 +60,10 @@ pub type Lack = nothing | not_within
 pub spec fn lacking(region: Region, depots: [Size], lost: Size?, lack: Lack) -> Int {
   opaque
 
+  claim result >= 0 by {
+    nothing_is_lost(region, full_depots(region, depots, lost), region.deliveries.size)
+  }
+
   match lack {
     :nothing => outcome(region, depots, lost).needs.sum()
     :not_within => people(region) - outcome(region, depots, lost).within
@@ -79,4 +85,45 @@ pub spec fn worst_among(region: Region, depots: [Size], losses: [Size], lack: La
   last = losses.last() else return lacking(region, depots, none, lack)
   others = worst_among(region, depots, losses[..losses.size - 1], lack)
   max(others, lacking(region, depots, last, lack))
+}
+
+// Each person and each kit is counted once, however many deliveries have been made.
+pub proof fn nothing_is_lost(region: Region, kits: [Int], count: Int) {
+  spec now = replay(region, kits, count)
+
+  require every held in kits { held >= 0 }
+
+  claim every needed in now.needs { needed >= 0 }
+  claim every site, held in now.left { 0 <= held <= kits[site] }
+  claim now.within >= 0 and now.beyond >= 0
+  claim now.within + now.beyond + now.needs.sum() == people(region)
+  claim every site, held in now.left { kits[site] - held <= now.within + now.beyond }
+
+  if 0 < count <= region.deliveries.size { nothing_is_lost(region, kits, count - 1) }
+}
+
+// Why it's safe to stop once everyone has a kit, or no kits are left.
+pub proof fn is_finished(region: Region, kits: [Int], count: Int, later: Int) {
+  spec now = replay(region, kits, count)
+
+  require every held in kits { held >= 0 }
+  require 0 <= count <= later <= region.deliveries.size
+  require now.needs.sum() == 0 or every held in now.left { held == 0 }
+
+  claim replay(region, kits, later) == now
+
+  nothing_is_lost(region, kits, count)
+  if later > count { is_finished(region, kits, count, later - 1) }
+}
+
+pub proof fn worst_ignores_order(region: Region, one: [Size], other: [Size], lack: Lack) {
+  require every site in one { other.has(site) }
+  require every site in other { one.has(site) }
+  claim worst(region, one, lack) == worst(region, other, lack)
+
+  prove every lost: Size? {
+    lacking(region, one, lost, lack) == lacking(region, other, lost, lack)
+  } by {
+    prove full_depots(region, one, lost) == full_depots(region, other, lost)
+  }
 }

@@ -15,7 +15,7 @@ pub type Rank = (Int, Int, Int, Int, Int, Int, Int, Int, Int)
 pub spec fn rank_of(plan: Plan) -> Rank { rank(plan.region, plan.depots) }
 
 pub spec fn rank(region: Region, depots: [Size]) -> Rank {
-  claim result.8 >= 0
+  claim result.0 >= 0 and result.1 >= 0 and result.8 >= 0
 
   (
     if region.plans_stock { ledger.worst(region, depots, :nothing) } else { 0 },
@@ -70,4 +70,14 @@ pub spec fn share(region: Region, depots: [Size], village: Int, measure: Measure
 
 spec fn time_taken(trip: Trip?, people: Int) -> Int {
   if trip is some(made) { made.minutes.units * people } else { 0 }
+}
+
+// The rule about who's exposed counts the same people as the measure does.
+pub proof fn exposed_is_total(region: Region, depots: [Size]) {
+  claim region.people_exposed(depots, region.villages.size) == total(region, depots, :exposed)
+
+  prove every count in 0..=region.villages.size {
+    region.people_exposed(depots, count)
+      == range_list(0, count).sum(village => share(region, depots, village, :exposed))
+  }
 }

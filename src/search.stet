@@ -86,6 +86,12 @@ pub spec fn Judge.is_for(self, old_plan: Plan) -> Bool {
 
 // Returns the plan if it's better than `best`, and exposes no more people than the old plan does.
 pub fn Judge.weigh(edit self, take plan: Plan, best: Candidate, wins_tie: Bool) -> Candidate? {
+  spec ours = rank_of(old plan)
+  spec is_better = ours < rank_of(best.plan) or (wins_tie and ours == rank_of(best.plan))
+
+  claim (result is not none) == (is_better and (old plan).people_exposed() <= @most_exposed)
+  claim if result is some(better) { identical(better.plan, old plan) }
+
   score = Score.of_plan(plan)
   if score.exposed > @most_exposed { return none }
 
@@ -111,7 +117,10 @@ fn Candidate.consider(edit self, take plan: Plan, edit judge: Judge) {
 fn best_move(current: Plan, old_plan: Plan) -> Plan? {
   proved require is_allowed(current, old_plan)
   claim if result is some(next) { is_allowed(next, old_plan) }
-  claim if result is some(next) { next.people_exposed() <= current.people_exposed() }
+  claim if result is some(next) and not current.region.plans_stock {
+    next.people_exposed() <= current.people_exposed()
+  }
+
   claim if result is some(next) { rank_of(next) < rank_of(current) }
   claim if result is none { is_local_best(current, old_plan) }
 
@@ -139,6 +148,22 @@ fn best_move(current: Plan, old_plan: Plan) -> Plan? {
   }
 
   if best.rank < start.rank { return best.plan }
+
+  prove rank_of(best.plan) == rank_of(current)
+  prove every depot in current.depots {
+    no_exchange_beats(
+      rank_of(current),
+      current.depots.filter(other => other != depot),
+      current,
+      old_plan,
+    )
+  } by {
+    if current.region.sites[depot].is_committed {
+      commitment_stays(depot, current, old_plan)
+    } else {
+      prove closable.has(depot)
+    }
+  }
 
   prove is_local_best(current, old_plan)
   for depot in closable {
@@ -194,6 +219,7 @@ fn try_exchanges(
 
     score = exchange_score(opening, rest, current, moved)
     cost = rest.cost() + rest.region.sites[opening.site].cost
+    proof priorities.exposed_is_total(old_plan.region, rest.depots + [opening.site])
     could_win = (Shortfall {}, score, cost) < best.rank
     if could_win and score.exposed <= judge.most_exposed {
       best.consider(rest.opening(opening.site), edit judge)

@@ -1,4 +1,5 @@
 // Who gets a kit in one situation: with no depot lost, or with one.
+import ./ledger { Ledger, full_depots, outcome, replay }
 import ./region { Region }
 
 // The first three fields count people.
@@ -9,22 +10,49 @@ pub data Supply {
   handed_out: List<Int>,  // kits, by each site
 }
 
+pub spec fn Supply.agrees_with(self, kits: [Int], end: Ledger) -> Bool {
+  @within == end.within
+    and @beyond == end.beyond
+    and @nothing == end.needs.sum()
+    and @handed_out.size == kits.size
+    and end.left.size == kits.size
+    and every site, given in @handed_out { given == kits[site] - end.left[site] }
+}
+
+// Whether every figure is the one that the charity's rule gives for this situation.
+pub spec fn Supply.is_for(self, region: Region, depots: [Size], lost: Size?) -> Bool {
+  @agrees_with(full_depots(region, depots, lost), outcome(region, depots, lost))
+}
+
 pub fn Supply.of(region: Region, depots: [Size], lost: Size?) -> Supply {
+  claim result.is_for(region, depots, lost)
+  claim result.nothing == ledger.lacking(region, depots, lost, :nothing)
+  claim result.beyond + result.nothing == ledger.lacking(region, depots, lost, :not_within)
+
   var kits = List.filled(region.sites.size, 0)
   people = region.population()
-  for depot in depots {
+  for at, depot in depots {
+    invariant kits == full_depots(region, depots[..at], lost)
+
     // A kit for everyone is as good as no limit.
     if depot != lost { kits[depot] = region.sites[depot].capacity else people }
   }
 
+  proof ledger.nothing_is_lost(region, kits, region.deliveries.size)
   hand_out(region, kits)
 }
 
 // Makes the region's deliveries in order, when each site starts with that many kits.
-pub fn hand_out(region: Region, kits: [Int]) -> Supply {
+fn hand_out(region: Region, kits: [Int]) -> Supply {
+  proved require every held in kits { held >= 0 }
+  claim result.agrees_with(kits, replay(region, kits, region.deliveries.size))
+
   var needs = region.villages.map(village => Int(village.population)), left = copy kits
   var within = 0, beyond = 0, nothing = region.population()
-  for delivery in region.deliveries {
+  for at, delivery in region.deliveries {
+    invariant replay(region, kits, at) == Ledger { needs, left, within, beyond }
+    invariant nothing == needs.sum()
+
     given = min(needs[delivery.village], left[delivery.site])
     if given == 0 { continue }
 
@@ -32,7 +60,10 @@ pub fn hand_out(region: Region, kits: [Int]) -> Supply {
     left[delivery.site] -= given
     nothing -= given
     if delivery.minutes <= region.limit { within += given } else { beyond += given }
-    if nothing == 0 or (left[delivery.site] == 0 and left.all(held => held == 0)) { break }
+    if nothing == 0 or (left[delivery.site] == 0 and left.all(held => held == 0)) {
+      proof ledger.is_finished(region, kits, at + 1, region.deliveries.size)
+      break
+    }
   }
 
   handed_out = List.filled_by(kits.size, site => kits[site] - left[site])

@@ -31,10 +31,16 @@ proof fn order_is_ignored(region: Region, one: [Size], other: [Size]) {
   require every site in one { other.has(site) }
   require every site in other { one.has(site) }
   claim rank(region, one) == rank(region, other) and one.size == other.size
+  claim region.people_exposed(one, region.villages.size)
+    == region.people_exposed(other, region.villages.size)
 
   prove is_permutation(one, other)
 
   permutation_size(one, other)
+  priorities.exposed_is_total(region, one)
+  priorities.exposed_is_total(region, other)
+  ledger.worst_ignores_order(region, one, other, :nothing)
+  ledger.worst_ignores_order(region, one, other, :not_within)
   prove every measure: Measure { total(region, one, measure) == total(region, other, measure) } by {
     prove every village in 0..region.villages.size {
       share(region, one, village, measure) == share(region, other, village, measure)

@@ -96,3 +96,13 @@ proof fn only_moved_villages_change(
   prove villages.sum(village => change(rest.region, from, to, village, measure))
     == priorities.total(rest.region, to, measure) - priorities.total(rest.region, from, measure)
 }
+
+// Why there's no need to try closing a committed depot.
+proof fn commitment_stays(depot: Size, current: Plan, old_plan: Plan) {
+  spec rest = current.depots.filter(other => other != depot)
+
+  require identical(current.region, old_plan.region)
+  require current.depots.has(depot) and current.region.sites[depot].is_committed
+
+  claim no_exchange_beats(rank_of(current), rest, current, old_plan)
+}
