@@ -17,6 +17,7 @@ pub fn compute(survey: Survey) -> Baseline {
   claim OldModule.plan.calls.size <= 1
   claim before OldModule.plan(question) { asks_about(question, survey) }
   claim if succeeds { has_lists(result.region, survey) }
+  claim if succeeds and survey.plans_stock { result.region.has_every_delivery() }
   claim if succeeds {
     any OldModule.plan returned answer { is_answer(result.region, result.old_depots, answer) }
   }

@@ -127,3 +127,60 @@ pub proof fn worst_ignores_order(region: Region, one: [Size], other: [Size], lac
     prove full_depots(region, one, lost) == full_depots(region, other, lost)
   }
 }
+
+// Why a site needs no more kits than it would hand out if it were full.
+pub proof fn fewer_will_do(region: Region, full: [Int], kits: [Int], count: Int) {
+  spec plenty = replay(region, full, count)
+  spec now = replay(region, kits, count)
+
+  require kits.size == full.size and every held in full { held >= 0 }
+  require every site, held in kits { full[site] - plenty.left[site] <= held <= full[site] }
+
+  claim now.needs == plenty.needs and now.within == plenty.within and now.beyond == plenty.beyond
+  claim every site, held in kits { held - now.left[site] == full[site] - plenty.left[site] }
+
+  if 0 < count <= region.deliveries.size {
+    nothing_is_lost(region, full, count - 1)
+    fewer_will_do(region, full, kits, count - 1)
+  }
+}
+
+// Once a trip has been made, its village needs no more kits or its site has none.
+pub proof fn trip_is_settled(region: Region, kits: [Int], made: Int, count: Int) {
+  spec now = replay(region, kits, count)
+
+  require every held in kits { held >= 0 }
+  require 0 <= made < count <= region.deliveries.size
+  require region.deliveries[made].village < region.villages.size
+    and region.deliveries[made].site < kits.size
+
+  claim now.needs[region.deliveries[made].village] == 0
+    or now.left[region.deliveries[made].site] == 0
+
+  nothing_is_lost(region, kits, count - 1)
+  if made < count - 1 { trip_is_settled(region, kits, made, count - 1) }
+}
+
+// Nobody gets nothing while a remaining depot that they can reach has capacity to spare.
+pub proof fn no_kit_is_held_back(
+  region: Region,
+  depots: [Size],
+  lost: Size?,
+  depot: Size,
+  village: Size,
+) {
+  spec end = outcome(region, depots, lost)
+
+  require region.has_every_delivery()
+  require depots.has(depot), depot != lost, region.time(depot, village) is not none
+
+  claim end.needs[village] == 0
+    or (region.sites[depot].capacity is not none and end.left[depot] == 0)
+
+  full = full_depots(region, depots, lost)
+  nothing_is_lost(region, full, region.deliveries.size)
+  if region.deliveries.find_where(trip => trip.site == depot and trip.village == village)
+      is some(made) {
+    trip_is_settled(region, full, made, region.deliveries.size)
+  }
+}

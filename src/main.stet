@@ -4,6 +4,7 @@ import io
 import system
 import ./baseline
 import ./choice
+import ./ledger
 import ./number { Written }
 import ./old_module { OldModule }
 import ./plan { Plan }
@@ -121,6 +122,16 @@ fn run(options: Options) {
     if first.region.sites.count(site => not site.is_committed) <= 20 {
       choice.is_best(second, first)
     }
+  }
+
+  // With --stock, supply is judged on every trip, and at worst no more people get nothing.
+  claim before report.compare(first, second) {
+    first.region.plans_stock == options.stock
+      and if options.stock {
+        first.region.has_every_delivery()
+          and ledger.worst(first.region, second.depots, :nothing)
+            <= ledger.worst(first.region, first.depots, :nothing)
+      }
   }
 
   input = read_survey(options)

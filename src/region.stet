@@ -20,6 +20,8 @@ pub spec fn Region.time(self, site: Int, village: Int) -> TravelTime? {
   }
 }
 
+pub spec fn Region.has_every_delivery(self) -> Bool { delivery.are_in_order(@deliveries, @times) }
+
 // Whether one of the depots is within the limit of the village.
 pub spec fn Region.covers(self, depots: [Size], village: Int) -> Bool {
   any depot in depots { @time(depot, village) is some(minutes) and minutes <= @limit }

@@ -1,4 +1,5 @@
 // How many kits to put in each depot.
+import ./ledger { full_depots, replay }
 import ./plan { Plan }
 import ./supply { Supply }
 
@@ -15,7 +16,15 @@ pub data Stock {
   when_lost: Size?,  // the first depot whose loss calls for that many, unless it's the usual number
 }
 
+pub spec fn Outlook.is_for(self, plan: Plan) -> Bool {
+  @usual.is_for(plan.region, plan.depots, none)
+    and @losses.map(loss => loss.depot) == plan.depots.sorted()
+    and every loss in @losses { loss.supply.is_for(plan.region, plan.depots, loss.depot) }
+}
+
 pub fn Outlook.of(plan: Plan) -> Outlook {
+  claim result.is_for(plan)
+
   var losses = List<Loss>()
   for depot in plan.depots.sorted() {
     losses.push(Loss { depot, supply: Supply.of(plan.region, plan.depots, lost: depot) })
@@ -24,7 +33,17 @@ pub fn Outlook.of(plan: Plan) -> Outlook {
   Outlook { usual: Supply.of(plan.region, plan.depots, lost: none), losses }
 }
 
+// Whether that's the most kits that the site hands out in any situation.
+pub spec fn Outlook.is_most(self, site: Int, kits: Int) -> Bool {
+  @usual.given_by(site) <= kits
+    and (every loss in @losses { loss.supply.given_by(site) <= kits })
+    and (@usual.given_by(site) == kits
+      or any loss in @losses { loss.supply.given_by(site) == kits })
+}
+
 pub fn Outlook.stock(self, depot: Size) -> Stock {
+  claim @is_most(depot, result.kits)
+
   var stock = Stock { kits: @usual.handed_out[depot], when_lost: none }
   for loss in @losses {
     kits = loss.supply.handed_out[depot]
@@ -36,3 +55,51 @@ pub fn Outlook.stock(self, depot: Size) -> Stock {
 
 // Several depots may each hold a kit for the same person, so this may not fit in an Int.
 pub fn Outlook.total_stock(self) -> i128 { @losses.sum(loss => i128(@stock(loss.depot).kits)) }
+
+// No depot's stock exceeds its capacity.
+pub proof fn stock_fits(plan: Plan, outlook: Outlook, depot: Size, kits: Int) {
+  require outlook.is_for(plan), plan.depots.has(depot), outlook.is_most(depot, kits)
+  claim kits <= ledger.room(plan.region, depot)
+  claim if plan.region.sites[depot].capacity is some(most) { kits <= most }
+
+  prove every lost: Size? {
+    full_depots(plan.region, plan.depots, lost)[depot]
+        - ledger.outcome(plan.region, plan.depots, lost).left[depot]
+      <= ledger.room(plan.region, depot)
+  } by {
+    ledger.nothing_is_lost(
+      plan.region,
+      full_depots(plan.region, plan.depots, lost),
+      plan.region.deliveries.size,
+    )
+  }
+}
+
+// Whichever depot is lost, if each of the others holds only its stock, then as many people in each
+// village are supplied as if they were full, and as many of them within the limit.
+pub proof fn stock_is_enough(plan: Plan, outlook: Outlook, lost: Size?, kits: [Int]) {
+  spec region = plan.region
+  spec counted = ledger.outcome(region, plan.depots, lost)
+  spec stocked = replay(region, kits, region.deliveries.size)
+
+  require outlook.is_for(plan), kits.size == region.sites.size
+  require if lost is some(depot) { plan.depots.has(depot) }
+  require every site, held in kits {
+    if plan.depots.has(site) and site != lost { outlook.is_most(site, held) } else { held == 0 }
+  }
+
+  claim stocked.needs == counted.needs and stocked.within == counted.within
+
+  full = full_depots(region, plan.depots, lost)
+  ledger.nothing_is_lost(region, full, region.deliveries.size)
+  supply = outlook.losses.first_where(loss => loss.depot == lost)?.supply else outlook.usual
+  prove supply.is_for(region, plan.depots, lost)
+  prove every site, held in kits { full[site] - counted.left[site] <= held <= full[site] } by {
+    if plan.depots.has(site) and site != lost {
+      stock_fits(plan, outlook, site, held)
+      prove supply.given_by(site) <= held
+    }
+  }
+
+  ledger.fewer_will_do(region, full, kits, region.deliveries.size)
+}

@@ -10,6 +10,8 @@ pub data Supply {
   handed_out: List<Int>,  // kits, by each site
 }
 
+pub spec fn Supply.given_by(self, site: Int) -> Int { @handed_out.get(site) else 0 }
+
 pub spec fn Supply.agrees_with(self, kits: [Int], end: Ledger) -> Bool {
   @within == end.within
     and @beyond == end.beyond
@@ -28,6 +30,10 @@ pub fn Supply.of(region: Region, depots: [Size], lost: Size?) -> Supply {
   claim result.is_for(region, depots, lost)
   claim result.nothing == ledger.lacking(region, depots, lost, :nothing)
   claim result.beyond + result.nothing == ledger.lacking(region, depots, lost, :not_within)
+
+  // Each person is counted exactly once.
+  claim result.within >= 0 and result.beyond >= 0 and result.nothing >= 0
+  claim result.within + result.beyond + result.nothing == ledger.people(region)
 
   var kits = List.filled(region.sites.size, 0)
   people = region.population()
