@@ -31,17 +31,12 @@ pub fn in_order(times: [List<TravelTime?>]) -> List<Delivery> {
 
   var deliveries = List<Delivery>()
   for site, row in times {
-    invariant every trip in deliveries { is_real(trip, times) and trip.site < site }
-    invariant every done in 0..site { has_trips(deliveries, done, times[done]) }
-    invariant deliveries.all_distinct(trip => trip)
-
     for village, time in row {
       invariant every trip in deliveries {
         is_real(trip, times) and (trip.site, trip.village) < (site, village)
       }
 
       invariant every done in 0..site { has_trips(deliveries, done, times[done]) }
-      invariant has_trips(deliveries, site, row[..village])
       invariant deliveries.all_distinct(trip => trip)
 
       if time is some(minutes) { deliveries.push(Delivery { minutes, village, site }) }

@@ -123,8 +123,6 @@ pub proof fn worst_ignores_order(region: Region, one: [Size], other: [Size], lac
 
   prove every lost: Size? {
     lacking(region, one, lost, lack) == lacking(region, other, lost, lack)
-  } by {
-    prove full_depots(region, one, lost) == full_depots(region, other, lost)
   }
 }
 

@@ -75,9 +75,4 @@ spec fn time_taken(trip: Trip?, people: Int) -> Int {
 // The rule about who's exposed counts the same people as the measure does.
 pub proof fn exposed_is_total(region: Region, depots: [Size]) {
   claim region.people_exposed(depots, region.villages.size) == total(region, depots, :exposed)
-
-  prove every count in 0..=region.villages.size {
-    region.people_exposed(depots, count)
-      == range_list(0, count).sum(village => share(region, depots, village, :exposed))
-  }
 }

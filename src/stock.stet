@@ -95,10 +95,7 @@ pub proof fn stock_is_enough(plan: Plan, outlook: Outlook, lost: Size?, kits: [I
   supply = outlook.losses.first_where(loss => loss.depot == lost)?.supply else outlook.usual
   prove supply.is_for(region, plan.depots, lost)
   prove every site, held in kits { full[site] - counted.left[site] <= held <= full[site] } by {
-    if plan.depots.has(site) and site != lost {
-      stock_fits(plan, outlook, site, held)
-      prove supply.given_by(site) <= held
-    }
+    if plan.depots.has(site) and site != lost { stock_fits(plan, outlook, site, held) }
   }
 
   ledger.fewer_will_do(region, full, kits, region.deliveries.size)

@@ -36,9 +36,7 @@ proof fn order_is_ignored(region: Region, one: [Size], other: [Size]) {
 
   prove is_permutation(one, other)
 
-  permutation_size(one, other)
   priorities.exposed_is_total(region, one)
-  priorities.exposed_is_total(region, other)
   ledger.worst_ignores_order(region, one, other, :nothing)
   ledger.worst_ignores_order(region, one, other, :not_within)
   prove every measure: Measure { total(region, one, measure) == total(region, other, measure) } by {
