@@ -16,19 +16,19 @@ None.
 9. The report is about the lists that were read, and its times and its old plan are Python's.
 10. No village that could reach a depot under the old plan is left unable to reach any.
 11. With at most 20 uncommitted sites, no plan that keeps these rules is better than the new one.
-12. No depot's stock exceeds its capacity, and that stock is enough to supply everyone whom the report
-    counts as supplied, whichever depot is lost.
+12. No depot's stock exceeds its capacity, and that stock is enough to supply everyone whom the
+    report counts as supplied, whichever depot is lost.
 13. In every situation each person is counted exactly once, and nobody gets nothing while a remaining
     depot that they can reach has capacity to spare.
-14. With `--stock`, the new plan keeps every rule for its sites, rule 6 included, and at worst leaves no
-    more people with nothing than the old plan does at worst.
+14. With `--stock`, the new plan keeps every rule for its sites, rule 6 included, and at worst leaves
+    no more people with nothing than the old plan does at worst.
 
 ## Other rules
 - Backups come first, after supply if there's `--stock`. The new plan may give a large village a backup
   before it brings a smaller one, which the old plan also left out, within the limit. It may also have
   a longer average trip.
 - With `--stock`, only the worst situations count, so with no depot lost the new plan may supply fewer
-  people than the old one. Losing no depot can itself be the worst situation.
+  people than the old one.
 - A depot with a capacity of zero still counts for coverage, and as a primary or a backup.
 - "Kits to stock" is exact even if it doesn't fit in 64 bits, and capacities may add up to any amount.
 - For the old plan, the site that "helps most" brings the most people within the limit, then gives the

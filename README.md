@@ -6,6 +6,7 @@ The old Python module, legacy/depot_siting.py, works out the travel times and it
 one site at a time. The command keeps those times, and improves on that plan: by trying every plan if
 at most 20 sites are uncommitted, and otherwise by exchanging open and closed sites. It prints both
 plans' sites, each village's primary and backup depot, and the population-weighted travel times.
+With `--stock`, it also goes by what each site can hold, and says how many kits to put in each depot.
 
 ## Running it
 Build it with `stet build`, which needs Python 3.11 or later and a C compiler. The program needs the
@@ -44,6 +45,7 @@ The report begins like this, and all of it is in example/report.txt.
 | `--roads` | CSV with `from`, `to` and `minutes`. A road runs both ways |
 | `--budget` | The most that the sites may cost, committed ones included. To limit the number of depots instead, give each site a cost of 1 |
 | `--limit` | The longest trip, in minutes, that counts as within reach |
+| `--stock` | Optional. Plans the kits too, as "Planning the stock" explains |
 
 A site with a village's name is in that village. Any other name on a road is a junction. Read the
 warnings, which point to names that may be misspelled: a village or a site that's on no road, and a
@@ -58,6 +60,8 @@ than two digits after its point is refused, even 4.000, while 4, 4.0 and 4.00 ar
 The exit code is 2 for bad input, 1 if the Python module fails, and 3 if the report can't be written.
 
 ## How it chooses
+This is the order without `--stock`, which puts two more priorities ahead of it.
+
 The best plan has the most people within the limit whichever depot is lost. Ties go to the most
 people within the limit, the most with any road to a depot and the least population-weighted time to
 it, then those last two for the backup, and then the lowest cost.
@@ -103,6 +107,69 @@ about 25 seconds for 2,500.
 Exchanges are quicker. 2,500 villages and 250 sites take about 3 seconds. 10,000 villages and 1,000
 sites take about two minutes and 650 MB, and more than half of that time is Python's.
 
+## Planning the stock
+With `--stock`, the list of sites needs a column `capacity`: the most kits that the site can hold, one
+for each person. Write it as you would a population, or leave it blank for no limit. Zero is allowed.
+Without the option, the column is ignored.
+
+**Who is supplied.** A plan faces these situations: no depot is lost, or any one of its depots is,
+committed or not. Each starts afresh, and goes through every trip between a village and a remaining
+depot, quickest first, even beyond the limit. Ties go to the first-listed village, and then the
+first-listed site. On each trip the depot hands out what the village still needs, or what its capacity
+still allows, whichever is fewer. So a village may draw on several depots.
+
+**The new plan.** Two priorities come before the others, each judged in its own worst situation: the
+fewest people with nothing, and then the most people supplied within the limit. Every rule for the
+sites still binds, so the figure for "whichever depot is lost" is at least the old plan's, even where
+that costs supply. That figure, coverage, primaries, backups and the old plan all ignore capacity.
+
+The plan is still the best of all with at most 20 uncommitted sites. With more, every move is judged
+by the longer order, but to replace one depot with two, the first of them is picked by travel time
+alone. How close that search comes to the best supply hasn't been measured.
+
+**The report** ends with three more tables. These are from example/report-with-stock.txt.
+
+    Supply
+                                      Old plan  New plan
+    People supplied within the limit     4,610     4,610
+      at worst                           2,750     3,960
+    People with nothing                      0         0
+      at worst                           1,200       200
+    Kits to stock                        6,700     7,250
+
+    Stock under the new plan
+    Depot       Capacity  Usual  Stock  When lost
+    Harbour            -  1,800  2,750  Crossroads
+    Crossroads     2,500  1,350  2,500  Harbour
+    Sugar Mill     2,000  1,550  2,000  Harbour
+
+    Losses under the new plan
+    Depot lost  Within the limit  Beyond it  With nothing
+    Harbour                3,960        540           200
+    Crossroads             4,610         90             0
+    Sugar Mill             4,300        400             0
+
+Usual is what a depot hands out with no depot lost. **Stock is what to put in it:** the most that it
+hands out in any situation. When lost is the first-listed depot whose loss calls for that much, or "-"
+if Stock equals Usual. "Kits to stock" adds up a plan's stock. Kits cost nothing from the budget.
+
+**How long it takes.** These are the slowest times seen on drawn regions. Capacities and the limit can
+change them several times over.
+
+| Villages | Uncommitted sites | Committed sites | Money for | Time |
+|-:|-:|-:|-|-:|
+| 200 | 20 | up to 10 | 6 more | 1 second |
+| 200 | 20 | 300 | 6 more | 3 seconds |
+| 200 | 20 | up to 10 | 10 more | 11 seconds |
+| 200 | 20 | up to 10 | all | 14 seconds |
+| 200 | 40 | up to 10 | 6, 10 or 20 more | under 1 second |
+| 2,500 | 20 | 0 | 6 | 2 seconds |
+| 2,500 | 20 | 0 | all | 40 seconds |
+| 2,500 | 248 | 2 | about 15 | 9 seconds |
+| 4,900 | 488 | 2 | about 30 | 100 seconds, and 160 MB |
+
+`test/stock_speed.py 10` times 200 villages with money for ten. Run it as search_quality.py is above.
+
 ## What's proved
 Whenever there's a report, this is true of the two plans that it's made from.
 
@@ -124,11 +191,20 @@ Whenever there's a report, this is true of the two plans that it's made from.
 
 **The search**
 - With any number of sites, the new plan is never worse than the old one, by the whole order of
-  priorities above.
+  priorities above, which with `--stock` begins with supply. So at worst it then leaves no more people
+  with nothing than the old plan does at worst.
 - The search ends, and then no single opening, closing or exchange that keeps the rules would give a
   better plan.
 - With at most 20 uncommitted sites, no plan that keeps the rules is better than the new one, and a
   tie is settled as described above.
+
+**The stock, with `--stock`**
+- In each situation, the kits are handed out as described above, over every trip in Python's table.
+- Each person is counted exactly once, as supplied within the limit, beyond it or not at all.
+- Nobody gets nothing while a remaining depot that they have a road to has capacity to spare.
+- A depot's stock is the most that it hands out in any situation, and never exceeds its capacity.
+- That stock is enough. If each depot holds only its stock, then whichever is lost, or none, as many
+  people in each village are supplied as if the depots were full, and as many in all within the limit.
 
 **Where the proofs stop.** They begin after the CSV has been parsed, and end before the plans are
 turned into text, though a run that succeeds is proved to print that text. They say nothing of what
@@ -152,4 +228,6 @@ If one of these checks fails, no plan is printed.
 | That good input gets a report, and the report's text, totals and warnings | Every cell against that model, on 300 such regions with fractional costs and times, each also with 21 uncommitted sites, and one of 2,500 villages | test/drawn_regions.py, test/large_region.py |
 | With more than 20 uncommitted sites, which move the search makes, and that it replaces one depot with two when it should | Against a search that builds every plan that it considers | src/search.tests |
 | How close the new plan then comes to the best | The table above | test/search_quality.py |
-| That 200 villages and 20 uncommitted sites take under 10 seconds | With money for half of the sites, and for all | test/largest_district.py |
+| That 200 villages and 20 uncommitted sites take under 10 seconds without `--stock` | With money for half of the sites, and for all | test/largest_district.py |
+| That the three tables for `--stock` show the proved figures, and their "When lost" and "Kits to stock" | Every cell against the model, on the same regions with drawn capacities | test/drawn_regions.py, test/large_region.py |
+| That with `--stock`, 200 villages and 20 or 40 uncommitted sites take under 10 seconds | With money for six, and too few kits, about enough or plenty | test/stock_speed.py |
