@@ -1,7 +1,12 @@
 # Notes
 
 ## Open questions about the spec
-None.
+- **What should `--pallet` do when whole pallets don't fit in a depot?** The ticket rounds every stock
+  up, but rule 12 says that no stock exceeds its capacity, and the ticket doesn't lift it. So for now
+  the rounding stops at the capacity. A depot that needs 2,550 kits and holds 2,600 gets a stock of
+  2,600, and 6 pallets of 500, since 5 wouldn't be enough. The other 400 kits are in no depot's stock,
+  so "Kits to stock" is then less than the order. Should the report show those kits, or may a depot
+  go over its capacity?
 
 ## Rules that must always hold
 1. The chosen sites never cost more than the budget.
@@ -22,6 +27,8 @@ None.
     depot that they can reach has capacity to spare.
 14. With `--stock`, the new plan keeps every rule for its sites, rule 6 included, and at worst leaves
     no more people with nothing than the old plan does at worst.
+15. The size of a pallet never changes which sites are chosen, or who is supplied.
+16. Rounding never lowers a depot's stock, and always adds less than one pallet to it.
 
 ## Other rules
 - Backups come first, after supply if there's `--stock`. The new plan may give a large village a backup
@@ -30,7 +37,8 @@ None.
 - With `--stock`, only the worst situations count, so with no depot lost the new plan may supply fewer
   people than the old one.
 - A depot with a capacity of zero still counts for coverage, and as a primary or a backup.
-- "Kits to stock" is exact even if it doesn't fit in 64 bits, and capacities may add up to any amount.
+- "Kits to stock" and a rounded stock are exact even if they don't fit in 64 bits, and capacities may
+  add up to any amount. The size of a pallet has to fit in 64 bits, as a population does.
 - For the old plan, the site that "helps most" brings the most people within the limit, then gives the
   most any road to a depot, then saves the most travel time. Cost only decides whether it still fits.
 - A trip of exactly the limit is within it.
