@@ -4,6 +4,19 @@ import ./survey { Population }
 pub data Pallet { kits: PalletSize }
 pub type PalletSize = Int where it >= 1
 
+pub Pallet is Shown {
+  fn text(self) -> Text { "{@kits}" }
+}
+
+pub Pallet is FromText {
+  misfit = "has to be a whole number of at least 1"
+
+  fn read(text: Str) -> Pallet? {
+    kits = try survey.read_population(text)
+    Pallet { kits: try PalletSize.of(kits) }
+  }
+}
+
 // What to buy for one depot.
 pub data Order {
   pallets: Int,

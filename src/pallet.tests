@@ -1,5 +1,17 @@
 const of_500 = Pallet { kits: 500 }
 
+test "a pallet's size is written as a population is" {
+  expect Pallet.read(each("500", "+500", "0500", "500.0", "500.00", " 500 ")) == of_500
+  expect Pallet.read("1") == Pallet { kits: 1 }
+  expect Pallet.read("{Int.max_value()}") == Pallet { kits: Int.max_value() }
+}
+
+test "any other size is refused, and so is zero" {
+  sizes = ["0", "0.0", "-1", "2.5", "1.000", "5.", "1e3", "", " ", "ten", "9223372036854775808"]
+  like_csv = ["1,000", "5,", `"5"`, "5\n", "5\nB,6"]
+  expect Pallet.read(each(sizes[..] + like_csv)) is none
+}
+
 test "a stock is rounded up, unless it's zero or whole pallets already" {
   capacity: Population? = each(none, 3000, 9000)
   expect of_500.order(2750, capacity) == Order { pallets: 6, stock: 3000 }
