@@ -1,4 +1,5 @@
-// depots --villages FILE --sites FILE --roads FILE --budget AMOUNT --limit MINUTES [--stock]
+// depots --villages FILE --sites FILE --roads FILE --budget AMOUNT --limit MINUTES
+//   [--stock [--pallet KITS]]
 import cli
 import io
 import system
@@ -7,6 +8,7 @@ import ./choice
 import ./ledger
 import ./number { Written }
 import ./old_module { OldModule }
+import ./pallet { Pallet }
 import ./plan { Plan }
 import ./priorities { rank_of }
 import ./report
@@ -21,11 +23,14 @@ data Options {
   budget: Amount,      // the most that the chosen sites may cost together
   limit: Amount,       // the longest trip that counts as within reach
   stock: Bool,         // plan the kits too, going by a capacity column in the list of sites
-}
+  pallet: Pallet?,     // with --stock, round each stock up to pallets of this size, or to capacity
+} where stock or pallet is none, "--pallet needs --stock"
 
 type Amount = Written where it.value >= 0, "can't be negative"
 
-Options is cli.Cli { budget as "--budget AMOUNT", limit as "--limit MINUTES" }
+Options is cli.Cli {
+  budget as "--budget AMOUNT", limit as "--limit MINUTES", pallet as "--pallet KITS"
+}
 
 table Cause   | exit_code: u8 {
   old_module  | 1
@@ -95,11 +100,11 @@ fn run(options: Options) {
   }
 
   // The report is about those lists. Its times are Python's, and so is the plan that it calls old.
-  claim before report.compare(first, _) {
+  claim before report.compare(first, _, _) {
     last read_survey(options) returned lists and baseline.has_lists(first.region, lists)
   }
 
-  claim before report.compare(first, _) {
+  claim before report.compare(first, _, _) {
     any OldModule.plan returned answer { baseline.is_answer(first.region, first.depots, answer) }
   }
 
@@ -109,7 +114,7 @@ fn run(options: Options) {
   }
 
   // The plans that are reported are ones that keep the rules.
-  claim before report.compare(first, second) {
+  claim before report.compare(first, second, _) {
     first.region.fits_budget(first.depots)
       and first.region.keeps_commitments(first.depots)
       and search.is_allowed(second, first)
@@ -118,14 +123,14 @@ fn run(options: Options) {
       and search.is_local_best(second, first)
   }
 
-  claim before report.compare(first, second) {
+  claim before report.compare(first, second, _) {
     if first.region.sites.count(site => not site.is_committed) <= 20 {
       choice.is_best(second, first)
     }
   }
 
   // With --stock, supply is judged on every trip, and at worst no more people get nothing.
-  claim before report.compare(first, second) {
+  claim before report.compare(first, second, _) {
     first.region.plans_stock == options.stock
       and if options.stock {
         first.region.has_every_delivery()
@@ -153,7 +158,7 @@ fn run(options: Options) {
   }
 
   old_plan = Plan.new(Frozen.of(start.region), start.old_depots)
-  output = report.compare(old_plan, choice.new_plan(old_plan))
+  output = report.compare(old_plan, choice.new_plan(old_plan), options.pallet)
   io.with_stdout(add => add(output)) catch e {
     fail Failure { cause: :lost_output, message: "the output is incomplete: {e}" }
   }

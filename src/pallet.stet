@@ -4,6 +4,9 @@ import ./survey { Population }
 pub data Pallet { kits: PalletSize }
 pub type PalletSize = Int where it >= 1
 
+// Without --pallet, kits are bought one at a time, which rounds nothing.
+pub const single_kit = Pallet { kits: 1 }
+
 pub Pallet is Shown {
   fn text(self) -> Text { "{@kits}" }
 }

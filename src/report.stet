@@ -1,6 +1,7 @@
 // The printed comparison of the two plans.
 import unicode
 import ./assignment { Assignment, Trip, is_within }
+import ./pallet { Pallet, single_kit }
 import ./plan { Plan }
 import ./region { Region }
 import ./score { Score }
@@ -8,7 +9,7 @@ import ./shortfall { Shortfall }
 import ./stock { Outlook }
 import ./survey { Minutes }
 
-pub fn compare(old_plan: Plan, new_plan: Plan) -> Text {
+pub fn compare(old_plan: Plan, new_plan: Plan, pallet: Pallet? = none) -> Text {
   var parts: List<Text> = [
     "{heading(old_plan.region)}\n",
     side_by_side(figures(old_plan), figures(new_plan)),
@@ -18,8 +19,9 @@ pub fn compare(old_plan: Plan, new_plan: Plan) -> Text {
   ]
   if new_plan.region.plans_stock {
     outlook = Outlook.of(new_plan)
-    parts.push("Supply\n{side_by_side(supply_figures(old_plan), supply_figures(new_plan))}")
-    parts.push("Stock under the new plan\n{stocks(new_plan.region, outlook)}")
+    supply = side_by_side(supply_figures(old_plan, pallet), supply_figures(new_plan, pallet))
+    parts.push("Supply\n{supply}")
+    parts.push("Stock under the new plan\n{stocks(new_plan.region, outlook, pallet)}")
     parts.push("Losses under the new plan\n{losses(new_plan.region, outlook)}")
   }
 
@@ -119,33 +121,44 @@ fn reach(region: Region, assignment: Assignment) -> Text {
   if is_within(assignment.primary, region.limit) { "primary only" } else { "neither" }
 }
 
-fn supply_figures(plan: Plan) -> List<(Text, Text)> {
+fn supply_figures(plan: Plan, pallet: Pallet?) -> List<(Text, Text)> {
   outlook = Outlook.of(plan)
   worst = Shortfall.of(plan)
+  kits = outlook.total_stock(plan.region, pallet else single_kit)
   [
     ("People supplied within the limit", outlook.usual.within.with_commas()),
     ("  at worst", (plan.region.population() - worst.not_within).with_commas()),
     ("People with nothing", outlook.usual.nothing.with_commas()),
     ("  at worst", worst.nothing.with_commas()),
-    ("Kits to stock", outlook.total_stock().text().with_commas()),
+    ("Kits to stock", kits.text().with_commas()),
   ]
 }
 
-fn stocks(region: Region, outlook: Outlook) -> Text {
-  var rows: List<List<Text>> = [["Depot", "Capacity", "Usual", "Stock", "When lost"]]
+fn stocks(region: Region, outlook: Outlook, pallet: Pallet?) -> Text {
+  var header: List<Text> = ["Depot", "Capacity", "Usual", "Stock"]
+  var alignments: List<unicode.Align> = [:left, :right, :right, :right]
+  if pallet is not none {
+    header.push("Pallets")
+    alignments.push(:right)
+  }
+
+  var rows: List<List<Text>> = [header + ["When lost"]]
   for depot in outlook.losses.map(loss => loss.depot) {
     site = region.sites[depot]
-    needed = outlook.stock(depot)
-    rows.push([
+    when_lost = outlook.stock(depot).when_lost
+    order = outlook.order(region, depot, pallet else single_kit)
+    var row: List<Text> = [
       Text(site.name),
       if site.capacity is some(kits) { kits.with_commas() } else { "-" },
       outlook.usual.handed_out[depot].with_commas(),
-      needed.kits.with_commas(),
-      if needed.when_lost is some(lost) { Text(region.sites[lost].name) } else { "-" },
-    ])
+      order.stock.text().with_commas(),
+    ]
+    if pallet is not none { row.push(order.pallets.with_commas()) }
+    row.push(if when_lost is some(lost) { Text(region.sites[lost].name) } else { "-" })
+    rows.push(row)
   }
 
-  unicode.format_table(rows, [:left, :right, :right, :right])
+  unicode.format_table(rows, alignments)
 }
 
 fn losses(region: Region, outlook: Outlook) -> Text {

@@ -1,6 +1,8 @@
 // How many kits to put in each depot.
 import ./ledger { full_depots, replay }
+import ./pallet { Order, Pallet }
 import ./plan { Plan }
+import ./region { Region }
 import ./supply { Supply }
 
 // Every situation that a plan faces.
@@ -53,8 +55,14 @@ pub fn Outlook.stock(self, depot: Size) -> Stock {
   stock
 }
 
+pub fn Outlook.order(self, region: Region, depot: Size, pallet: Pallet) -> Order {
+  pallet.order(@stock(depot).kits, region.sites[depot].capacity)
+}
+
 // Several depots may each hold a kit for the same person, so this may not fit in an Int.
-pub fn Outlook.total_stock(self) -> i128 { @losses.sum(loss => i128(@stock(loss.depot).kits)) }
+pub fn Outlook.total_stock(self, region: Region, pallet: Pallet) -> i128 {
+  @losses.sum(loss => @order(region, loss.depot, pallet).stock)
+}
 
 // No depot's stock exceeds its capacity.
 pub proof fn stock_fits(plan: Plan, outlook: Outlook, depot: Size, kits: Int) {

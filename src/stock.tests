@@ -1,15 +1,18 @@
 import random
 import ./model { every_set_of_sites, model_situations, model_supply }
+import ./pallet { single_kit }
 import ./samples
 import ./survey { Population }
 
 test "a stock is put down to the first-listed loss that calls for it, if any does" {
   plain = samples.region([10], [[1], [2], [3], [4]], budget: 4)
-  outlook = Outlook.of(Plan.new(samples.with_capacities(plain, [4, 4, none, 9]), [3, 2, 1, 0]))
+  region = samples.with_capacities(plain, [4, 4, none, 9])
+  outlook = Outlook.of(Plan.new(region, [3, 2, 1, 0]))
   expect outlook.stock(0) == Stock { kits: 4, when_lost: none }
   expect outlook.stock(2) == Stock { kits: 6, when_lost: 0 }
   expect outlook.stock(3) == Stock { kits: 2, when_lost: 2 }
-  expect outlook.total_stock() == 16
+  expect outlook.total_stock(region, single_kit) == 16
+  expect outlook.total_stock(region, Pallet { kits: 5 }) == 4 + 4 + 10 + 5
 }
 
 test "the stock fits, and supplies the same people as full depots would" (seed: u32) {

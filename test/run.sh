@@ -30,6 +30,9 @@ diff "$example/report.txt" out
 expect_exit 0 plan_example --budget 10000 --limit 40 --stock
 diff "$example/report-with-stock.txt" out
 
+expect_exit 0 plan_example --budget 10000 --limit 40 --stock --pallet 500
+diff "$example/report-with-pallets.txt" out
+
 expect_exit 2 plan_example --budget 3999.99 --limit 40
 expect_text err 'the committed sites cost 4000.00'
 
@@ -39,3 +42,4 @@ expect_text err 'the output is incomplete'
 
 expect_exit 0 "$PROGRAM" --help
 expect_text out usage
+expect_text out '--pallet KITS'
