@@ -49,3 +49,6 @@ share = sum(people) * 400 // region.budget
 region = region._replace(capacities=[rng.randint(share, 2 * share) for _ in costs])
 old, new = check_report(region, times, run_program(region)[0])
 assert model.priorities(region, times, new)[:2] < model.priorities(region, times, old)[:2]
+
+region = region._replace(pallet=500)
+assert check_report(region, times, run_program(region)[0]) == (old, new)

@@ -5,9 +5,12 @@ Costs and times are in hundredths. Sites and villages go by their positions in t
 from collections import namedtuple
 from itertools import combinations
 
-# A region with capacities has its stock planned. A site's is None if it has no limit.
+# A region with capacities has its stock planned. A site's is None if it has no limit. It may also
+# have a pallet, which is the number of kits on one.
 Region = namedtuple(
-    "Region", "villages people sites costs committed roads budget limit capacities", defaults=[None]
+    "Region",
+    "villages people sites costs committed roads budget limit capacities pallet",
+    defaults=[None, None],
 )
 Supply = namedtuple("Supply", "within beyond nothing handed_out")
 
@@ -56,6 +59,12 @@ def with_capacities(rng, region):
         return rng.choice([0, None, rng.choice(region.people), *amounts])
 
     return region._replace(capacities=[capacity() for _ in region.sites])
+
+
+def with_pallet(rng, region):
+    """A pallet may hold one kit, a few, just a village's worth, or more than any depot needs."""
+    sizes = [1, 2, 3, 48, 500, rng.choice(region.people), sum(region.people) + 1]
+    return region._replace(pallet=rng.choice([size for size in sizes if size >= 1]))
 
 
 def travel_times(region):
@@ -143,6 +152,15 @@ def supply(region, times, depots, lost):
 def situations(region, times, depots):
     """Returns the supply for each depot lost, in the order of the sites, after that for None."""
     return {lost: supply(region, times, depots, lost) for lost in [None, *sorted(depots)]}
+
+
+def round_up(region, depot, needed):
+    """Returns the depot's stock once it's rounded, and how many pallets that takes."""
+    pallets, loose = divmod(needed, region.pallet)
+    if loose == 0:
+        return needed, pallets
+    rounded, capacity = needed - loose + region.pallet, region.capacities[depot]
+    return rounded if capacity is None or rounded <= capacity else capacity, pallets + 1
 
 
 def priorities(region, times, depots):

@@ -30,6 +30,8 @@ def command_for(region):
         sites = [(*site, capacity) for site, capacity in zip(sites, region.capacities, strict=True)]
         command += write_csv("sites", ["name", "cost", "committed", "capacity"], sites)
         command += ["--stock"]
+    if region.pallet is not None:
+        command += ["--pallet", str(region.pallet)]
     command += write_csv("roads", ["from", "to", "minutes"], roads)
     return command
 
@@ -70,7 +72,7 @@ def check_report(region, times, report):
     ]
     if region.capacities is not None:
         before, after = (model.situations(region, times, depots) for depots in (old, new))
-        supply_rows = zip(SUPPLY_LABELS, supply_figures(before), supply_figures(after))
+        supply_rows = zip(SUPPLY_LABELS, *(supply_figures(region, s) for s in (before, after)))
         expected += [
             [["Supply"], ["Old plan", "New plan"], *supply_rows],
             [["Stock under the new plan"], *stock_rows(region, after)],
@@ -153,18 +155,27 @@ def stock(situations, depot):
     return max(supply.handed_out[depot] for supply in situations.values())
 
 
-def supply_figures(situations):
+def stock_and_pallets(region, situations, depot):
+    """Returns just the stock if there are no pallets."""
+    kits = stock(situations, depot)
+    return [kits] if region.pallet is None else model.round_up(region, depot, kits)
+
+
+def supply_figures(region, situations):
     within, _, nothing, _ = zip(*situations.values())
-    kits = sum(stock(situations, depot) for depot in situations[None].handed_out)
+    depots = situations[None].handed_out
+    kits = sum(stock_and_pallets(region, situations, depot)[0] for depot in depots)
     return [f"{count:,}" for count in (within[0], min(within), nothing[0], max(nothing), kits)]
 
 
 def stock_rows(region, situations):
-    yield ["Depot", "Capacity", "Usual", "Stock", "When lost"]
+    pallets = [] if region.pallet is None else ["Pallets"]
+    yield ["Depot", "Capacity", "Usual", "Stock", *pallets, "When lost"]
     for depot, usual in sorted(situations[None].handed_out.items()):
         kits, capacity = stock(situations, depot), region.capacities[depot]
         lost = next(lost for lost in situations if situations[lost].handed_out[depot] == kits)
-        counts = ["-" if count is None else f"{count:,}" for count in (capacity, usual, kits)]
+        numbers = [capacity, usual, *stock_and_pallets(region, situations, depot)]
+        counts = ["-" if count is None else f"{count:,}" for count in numbers]
         yield [region.sites[depot], *counts, "-" if lost is None else region.sites[lost]]
 
 
