@@ -126,13 +126,16 @@ pub proof fn worst_ignores_order(region: Region, one: [Size], other: [Size], lac
   }
 }
 
-// Why a site needs no more kits than it would hand out if it were full.
+// Why a site needs no more kits than it would hand out if it were full, and why any others that it
+// has room for change nothing. A site that has room for a kit for everyone may hold any number.
 pub proof fn fewer_will_do(region: Region, full: [Int], kits: [Int], count: Int) {
   spec plenty = replay(region, full, count)
   spec now = replay(region, kits, count)
 
   require kits.size == full.size and every held in full { held >= 0 }
-  require every site, held in kits { full[site] - plenty.left[site] <= held <= full[site] }
+  require every site, held in kits {
+    full[site] - plenty.left[site] <= held and (held <= full[site] or full[site] >= people(region))
+  }
 
   claim now.needs == plenty.needs and now.within == plenty.within and now.beyond == plenty.beyond
   claim every site, held in kits { held - now.left[site] == full[site] - plenty.left[site] }

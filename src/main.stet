@@ -139,6 +139,11 @@ fn run(options: Options) {
       }
   }
 
+  // The pallet is the option's, and only the report is given it. The search sees just the old plan.
+  claim before report.compare(first, second, size) {
+    size == options.pallet and last choice.new_plan(first) returned second
+  }
+
   input = read_survey(options)
   for junction in input.dead_ends() {
     Log.line("depots: warning: a road ends at {junction}, which isn't a village or a site")

@@ -55,7 +55,17 @@ pub fn Outlook.stock(self, depot: Size) -> Stock {
   stock
 }
 
+// Whether the site has room for that many kits, and hands out no more in any situation.
+pub spec fn Outlook.is_ample(self, region: Region, site: Int, kits: Int) -> Bool {
+  @usual.given_by(site) <= kits
+    and (every loss in @losses { loss.supply.given_by(site) <= kits })
+    and if region.sites.get(site)?.capacity is some(most) { kits <= most }
+}
+
 pub fn Outlook.order(self, region: Region, depot: Size, pallet: Pallet) -> Order {
+  claim result == pallet.order(@stock(depot).kits, region.sites[depot].capacity)
+  claim @is_ample(region, depot, result.stock)
+
   pallet.order(@stock(depot).kits, region.sites[depot].capacity)
 }
 
@@ -69,6 +79,7 @@ pub proof fn stock_fits(plan: Plan, outlook: Outlook, depot: Size, kits: Int) {
   require outlook.is_for(plan), plan.depots.has(depot), outlook.is_most(depot, kits)
   claim kits <= ledger.room(plan.region, depot)
   claim if plan.region.sites[depot].capacity is some(most) { kits <= most }
+  claim outlook.is_ample(plan.region, depot, kits)
 
   prove every lost: Size? {
     full_depots(plan.region, plan.depots, lost)[depot]
@@ -83,8 +94,8 @@ pub proof fn stock_fits(plan: Plan, outlook: Outlook, depot: Size, kits: Int) {
   }
 }
 
-// Whichever depot is lost, if each of the others holds only its stock, then as many people in each
-// village are supplied as if they were full, and as many of them within the limit.
+// Whichever depot is lost, if each of the others holds only its stock, rounded or not, then as many
+// people in each village are supplied as if they were full, and as many of them within the limit.
 pub proof fn stock_is_enough(plan: Plan, outlook: Outlook, lost: Size?, kits: [Int]) {
   spec region = plan.region
   spec counted = ledger.outcome(region, plan.depots, lost)
@@ -93,7 +104,11 @@ pub proof fn stock_is_enough(plan: Plan, outlook: Outlook, lost: Size?, kits: [I
   require outlook.is_for(plan), kits.size == region.sites.size
   require if lost is some(depot) { plan.depots.has(depot) }
   require every site, held in kits {
-    if plan.depots.has(site) and site != lost { outlook.is_most(site, held) } else { held == 0 }
+    if plan.depots.has(site) and site != lost {
+      outlook.is_ample(region, site, held)
+    } else {
+      held == 0
+    }
   }
 
   claim stocked.needs == counted.needs and stocked.within == counted.within
@@ -102,9 +117,5 @@ pub proof fn stock_is_enough(plan: Plan, outlook: Outlook, lost: Size?, kits: [I
   ledger.nothing_is_lost(region, full, region.deliveries.size)
   supply = outlook.losses.first_where(loss => loss.depot == lost)?.supply else outlook.usual
   prove supply.is_for(region, plan.depots, lost)
-  prove every site, held in kits { full[site] - counted.left[site] <= held <= full[site] } by {
-    if plan.depots.has(site) and site != lost { stock_fits(plan, outlook, site, held) }
-  }
-
   ledger.fewer_will_do(region, full, kits, region.deliveries.size)
 }
