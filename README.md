@@ -7,6 +7,7 @@ one site at a time. The command keeps those times, and improves on that plan: by
 at most 20 sites are uncommitted, and otherwise by exchanging open and closed sites. It prints both
 plans' sites, each village's primary and backup depot, and the population-weighted travel times.
 With `--stock`, it also goes by what each site can hold, and says how many kits to put in each depot.
+With `--pallet` too, it rounds those figures up to whole pallets.
 
 ## Running it
 Build it with `stet build`, which needs Python 3.11 or later and a C compiler. The program needs the
@@ -46,6 +47,7 @@ The report begins like this, and all of it is in example/report.txt.
 | `--budget` | The most that the sites may cost, committed ones included. To limit the number of depots instead, give each site a cost of 1 |
 | `--limit` | The longest trip, in minutes, that counts as within reach |
 | `--stock` | Optional. Plans the kits too, as "Planning the stock" explains |
+| `--pallet` | Optional, and needs `--stock`. The number of kits on one pallet, as "Ordering by the pallet" explains |
 
 A site with a village's name is in that village. Any other name on a road is a junction. Read the
 warnings, which point to names that may be misspelled: a village or a site that's on no road, and a
@@ -170,6 +172,26 @@ change them several times over.
 
 `test/stock_speed.py 10` times 200 villages with money for ten. Run it as search_quality.py is above.
 
+## Ordering by the pallet
+With `--stock --pallet 500`, each depot's stock is rounded up to whole pallets of 500 kits. Zero, or a
+stock that's whole pallets already, stays as it is. The size is a whole number of at least 1, written
+as a population is. This is from example/report-with-pallets.txt.
+
+    Stock under the new plan
+    Depot       Capacity  Usual  Stock  Pallets  When lost
+    Harbour            -  1,800  3,000        6  Crossroads
+    Crossroads     2,500  1,350  2,500        5  Harbour
+    Sugar Mill     2,000  1,550  2,000        4  Harbour
+
+Stock is the rounded figure, and Pallets is how many to order. "Kits to stock" adds up the rounded
+stocks, for both plans. Nothing else changes: the sites, the supply, Usual and When lost are all as
+they are without the option.
+
+**Rounding stops at a depot's capacity.** If a depot needs 2,550 kits and holds 2,600, its Stock is
+2,600. Pallets is still 6, since 5 wouldn't be enough, so 400 of the kits that you order won't fit
+there. "Kits to stock" leaves those out, and is then less than your order. It can only happen at a
+depot whose capacity isn't whole pallets, and its Stock then equals its Capacity.
+
 ## What's proved
 Whenever there's a report, this is true of the two plans that it's made from.
 
@@ -202,9 +224,18 @@ Whenever there's a report, this is true of the two plans that it's made from.
 - In each situation, the kits are handed out as described above, over every trip in Python's table.
 - Each person is counted exactly once, as supplied within the limit, beyond it or not at all.
 - Nobody gets nothing while a remaining depot that they have a road to has capacity to spare.
-- A depot's stock is the most that it hands out in any situation, and never exceeds its capacity.
+- Before any rounding, a depot's stock is the most that it hands out in any situation, and never
+  exceeds its capacity.
 - That stock is enough. If each depot holds only its stock, then whichever is lost, or none, as many
   people in each village are supplied as if the depots were full, and as many in all within the limit.
+
+**Rounding, with `--pallet`**
+- The size of a pallet is the one on the command line, and the search for the new plan isn't given it.
+- A depot's pallets are the fewest that hold what it needs. Its stock is all of their kits, or its
+  capacity if that's less.
+- Rounding never lowers a stock, adds less than one pallet to it, and never takes it past the capacity.
+- The rounded stocks supply just as many people, in each village and within the limit, as full depots
+  would, whichever is lost, or none.
 
 **Where the proofs stop.** They begin after the CSV has been parsed, and end before the plans are
 turned into text, though a run that succeeds is proved to print that text. They say nothing of what
@@ -230,4 +261,6 @@ If one of these checks fails, no plan is printed.
 | How close the new plan then comes to the best | The table above | test/search_quality.py |
 | That 200 villages and 20 uncommitted sites take under 10 seconds without `--stock` | With money for half of the sites, and for all | test/largest_district.py |
 | That the three tables for `--stock` show the proved figures, and their "When lost" and "Kits to stock" | Every cell against the model, on the same regions with drawn capacities | test/drawn_regions.py, test/large_region.py |
+| Reading the size of a pallet, and refusing a bad one or one without `--stock` | Hand-made cases | src/pallet.tests, src/main.tests |
+| That with `--pallet` the report shows the proved stocks and pallets and their totals, and that the rest of it doesn't change | Every cell against the model, and against the report without the option, on 300 drawn regions and with figures past 64 bits. Against the model on 2,500 villages | test/pallets.py, test/large_region.py |
 | That with `--stock`, 200 villages and 20 or 40 uncommitted sites take under 10 seconds | With money for six, and too few kits, about enough or plenty | test/stock_speed.py |
