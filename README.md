@@ -207,14 +207,18 @@ Whenever there's a report, this is true of the two plans that it's made from.
 - Every village that has a road to a depot under the old plan still has one, even if nobody lives
   there. It may be another depot, and a trip that was beyond the limit may get longer.
 - In both plans, a village's primary is its nearest open depot. Its backup is the next nearest, and
-  is always a different depot. It only lacks one if there's no such depot with a road to it. A tie
-  goes to the site that's listed first.
+  is always a different depot. It has a primary if roads lead to any depot, and a backup if they lead
+  to two. A tie goes to the site that's listed first.
 - At least as many people as under the old plan stay within the limit whichever depot is lost.
+
+"Covered" and "within the limit" go by travel time alone here, even with `--stock`. They don't say
+that the depot has kits for those people.
 
 **The search**
 - With any number of sites, the new plan is never worse than the old one, by the whole order of
-  priorities above, which with `--stock` begins with supply. So at worst it then leaves no more people
-  with nothing than the old plan does at worst.
+  priorities above, which with `--stock` begins with supply.
+- With `--stock`, the new plan's worst situation leaves no more people with nothing than the old
+  plan's worst does.
 - The search ends, and then no single opening, closing or exchange that keeps the rules would give a
   better plan.
 - With at most 20 uncommitted sites, no plan that keeps the rules is better than the new one, and a
@@ -226,20 +230,23 @@ Whenever there's a report, this is true of the two plans that it's made from.
 - Nobody gets nothing while a remaining depot that they have a road to has capacity to spare.
 - Before any rounding, a depot's stock is the most that it hands out in any situation, and never
   exceeds its capacity.
-- That stock is enough. If each depot holds only its stock, then whichever is lost, or none, as many
-  people in each village are supplied as if the depots were full, and as many in all within the limit.
+- That stock does as well as full depots would, whichever depot is lost, or none. Each village gets
+  just as many kits, and the total supplied within the limit is the same. Some may still get nothing.
 
 **Rounding, with `--pallet`**
-- The size of a pallet is the one on the command line, and the search for the new plan isn't given it.
+- The size of a pallet plays no part in choosing the sites.
 - A depot's pallets are the fewest that hold what it needs. Its stock is all of their kits, or its
   capacity if that's less.
 - Rounding never lowers a stock, adds less than one pallet to it, and never takes it past the capacity.
-- The rounded stocks supply just as many people, in each village and within the limit, as full depots
-  would, whichever is lost, or none.
+- The rounded stocks also do as well as full depots would.
 
-**Where the proofs stop.** They begin after the CSV has been parsed, and end before the plans are
-turned into text, though a run that succeeds is proved to print that text. They say nothing of what
-happens inside Python. Nor do they say that good input always gets a report.
+**Where the proofs stop.** They begin once the files and the options have been read, and end before
+the report is put together. So the ways of working out supply, stock and pallets are proved, but it's
+only tested that the report applies them to the right plan, with your size of pallet, and shows and
+adds up their answers correctly. A run that succeeds is proved to print the whole report.
+
+The proofs say nothing of what happens inside Python, or of how long a run takes. Nor do they say that
+good input always gets a report.
 
 ## What's checked on every run
 If one of these checks fails, no plan is printed.
