@@ -1,5 +1,5 @@
 import random
-import ./model { every_set_of_sites, model_allows, model_rank }
+import ./model { every_set_of_sites, model_allows, model_rank, model_situations, model_supply }
 import ./samples
 import ./survey { TravelTime }
 
@@ -53,5 +53,43 @@ test "from any start, a district gets the best of all the plans that keep the ru
     starts = every_set_of_sites(region).filter(depots => model_allows(region, depots, []))
     old_depots = rng.choice(starts) else panic("the commitments fit the budget")
     expect chosen(region, old_depots) == model_choice(region, old_depots)
+  }
+}
+
+// How many get nothing, and how many get no kit within the limit, with no site lost and with each.
+fn going_without(region: Region, depots: [Size]) -> List<(Int, Int)> {
+  model_situations(List.filled_by(region.sites.size, site => Size(site))).map(lost => {
+    supply = model_supply(region, depots, lost)
+    (supply.nothing, supply.nothing + supply.beyond)
+  })
+}
+
+// These two are about the harm, and know nothing of the order of priorities.
+test "money is never left for a site that would supply more people in any situation" (seed: u32) {
+  for plain in [samples.random_region(seed), samples.region_with_islands(seed)] {
+    region = samples.with_large_island(samples.with_random_capacities(plain, seed))
+    start = try every_set_of_sites(region).first_where(depots => model_allows(region, depots, []))
+    old_plan = Plan.new(region, start)
+    for plan in [new_plan(old_plan), search.improve(old_plan)] {
+      for site, _ in region.sites {
+        larger = plan.depots + [site]
+        if not plan.depots.has(site) and model_allows(region, larger, start) {
+          expect going_without(region, larger) == going_without(region, plan.depots)
+        }
+      }
+    }
+  }
+}
+
+test "a lone depot is never swapped for one that leaves more people with nothing" (seed: u32) {
+  drawn = samples.region_with_dear_sites(seed)
+  plain = samples.region(drawn.villages.map(village => village.population), drawn.times, budget: 1)
+  region = samples.with_random_capacities(plain, seed)
+  for site, _ in region.sites {
+    old_plan = Plan.new(region, [site])
+    for plan in [new_plan(old_plan), search.improve(old_plan)] {
+      expect model_supply(region, plan.depots, none).nothing
+        <= model_supply(region, [site], none).nothing
+    }
   }
 }

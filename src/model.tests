@@ -47,14 +47,15 @@ pub fn model_supply(region: Region, depots: [Size], lost: Size?) -> Supply {
 pub fn model_rank(region: Region, depots: [Size]) -> List<Int> {
   if not region.plans_stock { return model_travel_rank(region, depots) }
 
-  var most_with_nothing = 0, fewest_within = region.population()
-  for lost in model_situations(depots) {
-    situation = model_supply(region, depots, lost)
-    most_with_nothing = max(most_with_nothing, situation.nothing)
-    fewest_within = min(fewest_within, situation.within)
-  }
+  situations = model_situations(depots).map(lost => model_supply(region, depots, lost))
+  nothing = situations.map(situation => situation.nothing)
+  not_within = situations.map(situation => region.population() - situation.within)
+  model_priorities(nothing) + model_priorities(not_within) + model_travel_rank(region, depots)
+}
 
-  [most_with_nothing, -fewest_within] + model_travel_rank(region, depots)
+// The first count is the one with no depot lost.
+fn model_priorities(counts: [Int]) -> List<Int> {
+  [counts.sorted()[counts.size - 1], counts[0], counts.sum() - counts.size * counts[0]]
 }
 
 pub fn model_travel_rank(region: Region, depots: [Size]) -> List<Int> {

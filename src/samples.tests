@@ -117,3 +117,18 @@ pub fn with_random_capacities(plain: Region, seed: u32) -> Frozen<Region> {
 
   with_capacities(plain, capacities)
 }
+
+// Adds an island with most of the people and one free site, whose loss is the worst of any plan.
+// There's money for most of the sites.
+pub fn with_large_island(mainland: Region) -> Frozen<Region> {
+  var times = mainland.times.map(row => row + [none])
+  var pier = List<TravelTime?>()
+  pier.grow_to(mainland.villages.size, none)
+  pier.push(5)
+  times.push(pier)
+
+  populations = mainland.villages.map(village => village.population) + [40]
+  costs = mainland.sites.map(site => site.cost) + [0]
+  plain = region(populations, times, budget: 12, costs: costs, committed: [mainland.sites.size])
+  with_capacities(plain, mainland.sites.map(site => site.capacity) + [none])
+}

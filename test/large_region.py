@@ -48,7 +48,8 @@ assert model.rank(region, times, new).exposed < model.rank(region, times, old).e
 share = sum(people) * 400 // region.budget
 region = region._replace(capacities=[rng.randint(share, 2 * share) for _ in costs])
 old, new = check_report(region, times, run_program(region)[0])
-assert model.priorities(region, times, new)[:2] < model.priorities(region, times, old)[:2]
+before, after = (model.priorities(region, times, depots) for depots in (old, new))
+assert (after[0], after[3]) < (before[0], before[3])  # Those are the two worst situations.
 
 region = region._replace(pallet=500)
 assert check_report(region, times, run_program(region)[0]) == (old, new)

@@ -168,7 +168,13 @@ def priorities(region, times, depots):
     if region.capacities is None:
         return rank(region, times, depots)
     within, _, nothing, _ = zip(*situations(region, times, depots).values())
-    return max(nothing), -min(within), *rank(region, times, depots)
+    not_within = [sum(region.people) - count for count in within]
+    return *worst_usual_extra(nothing), *worst_usual_extra(not_within), *rank(region, times, depots)
+
+
+def worst_usual_extra(counts):
+    usual, *losses = counts
+    return max(counts), usual, sum(count - usual for count in losses)
 
 
 def covered(region, times, depots):
