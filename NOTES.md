@@ -34,8 +34,8 @@
 - Backups come first, after supply if there's `--stock`. The new plan may give a large village a backup
   before it brings a smaller one, which the old plan also left out, within the limit. It may also have
   a longer average trip.
-- With `--stock`, only the worst situations count, so with no depot lost the new plan may supply fewer
-  people than the old one.
+- With `--stock`, the worst situation comes first. So with no depot lost the new plan may leave more
+  people with nothing than the old one, but only if it leaves fewer at worst.
 - A depot with a capacity of zero still counts for coverage, and as a primary or a backup.
 - "Kits to stock" and a rounded stock are exact even if they don't fit in 64 bits, and capacities may
   add up to any amount. The size of a pallet has to fit in 64 bits, as a population does.

@@ -62,7 +62,7 @@ than two digits after its point is refused, even 4.000, while 4, 4.0 and 4.00 ar
 The exit code is 2 for bad input, 1 if the Python module fails, and 3 if the report can't be written.
 
 ## How it chooses
-This is the order without `--stock`, which puts two more priorities ahead of it.
+This is the order without `--stock`, which puts six more priorities ahead of it.
 
 The best plan has the most people within the limit whichever depot is lost. Ties go to the most
 people within the limit, the most with any road to a depot and the least population-weighted time to
@@ -120,10 +120,19 @@ depot, quickest first, even beyond the limit. Ties go to the first-listed villag
 first-listed site. On each trip the depot hands out what the village still needs, or what its capacity
 still allows, whichever is fewer. So a village may draw on several depots.
 
-**The new plan.** Two priorities come before the others, each judged in its own worst situation: the
-fewest people with nothing, and then the most people supplied within the limit. Every rule for the
-sites still binds, so the figure for "whichever depot is lost" is at least the old plan's, even where
-that costs supply. That figure, coverage, primaries, backups and the old plan all ignore capacity.
+**The new plan.** Six priorities come before the others. Lower is better.
+
+1. People with nothing, at worst.
+2. People with nothing, with no depot lost.
+3. The extra people with nothing when a depot is lost, compared with none lost, added up over the
+   plan's depots.
+4. People not supplied within the limit, at worst. This includes those with nothing.
+5. People not supplied within the limit, with no depot lost.
+6. The extra people not supplied within the limit, added up as in 3.
+
+Every rule for the sites still binds, so the figure for "whichever depot is lost" is at least the old
+plan's, even where that costs supply. That figure, coverage, primaries, backups and the old plan all
+ignore capacity.
 
 The plan is still the best of all with at most 20 uncommitted sites. With more, every move is judged
 by the longer order, but to replace one depot with two, the first of them is picked by travel time

@@ -1,7 +1,6 @@
 // Gets the travel times and the old plan from the Python module, and checks what comes back.
 import glue
 import tasks
-import ./delivery
 import ./old_module { Answer, OldModule, Question }
 import ./region { Region }
 import ./survey { Minutes, Survey, TravelTime }
@@ -32,16 +31,9 @@ pub fn compute(survey: Survey) -> Baseline {
 
   times = checked_times(survey, answer.times)
     else fail OldModuleFailed { reason: "its travel times don't fit the lists" }
-  deliveries = if survey.plans_stock { delivery.in_order(times) } else { [] }
-  region = Region {
-    villages: survey.villages,
-    sites: survey.sites,
-    times,
-    budget: survey.budget,
-    limit: survey.limit,
-    plans_stock: survey.plans_stock,
-    deliveries,
-  }
+  region = Region.new(
+    survey.villages, survey.sites, times, survey.budget, survey.limit, survey.plans_stock,
+  )
 
   old_depots = answer.chosen.filter_map(site => Size.of(site))
   if old_depots.size != answer.chosen.size or not region.allows(old_depots) {

@@ -12,6 +12,12 @@ pub spec fn are_in_order(deliveries: [Delivery], times: [List<TravelTime?>]) -> 
     and every at in 1..deliveries.size { place(deliveries[at - 1]) < place(deliveries[at]) }
 }
 
+pub spec fn are_quickest_first(deliveries: [Delivery]) -> Bool {
+  opaque
+
+  every at in 1..deliveries.size { deliveries[at - 1].minutes <= deliveries[at].minutes }
+}
+
 spec fn place(trip: Delivery) -> (Int, Int, Int) { (trip.minutes.units, trip.village, trip.site) }
 
 spec fn is_real(trip: Delivery, times: [List<TravelTime?>]) -> Bool {

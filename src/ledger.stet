@@ -70,6 +70,26 @@ pub spec fn lacking(region: Region, depots: [Size], lost: Size?, lack: Lack) -> 
   }
 }
 
+// The three priorities for one lack, in order.
+pub spec fn toll(region: Region, depots: [Size], lack: Lack) -> (Int, Int, Int) {
+  (worst(region, depots, lack), lacking(region, depots, none, lack), extra(region, depots, lack))
+}
+
+// How many more go without when a depot is lost than with none lost, added up over the depots.
+pub spec fn extra(region: Region, depots: [Size], lack: Lack) -> Int {
+  opaque
+
+  claim result >= 0 by {
+    prove every lost in depots {
+      lacking(region, depots, lost, lack) >= lacking(region, depots, none, lack)
+    } by {
+      a_loss_never_helps(region, depots, lost, lack)
+    }
+  }
+
+  depots.sum(lost => lacking(region, depots, lost, lack) - lacking(region, depots, none, lack))
+}
+
 // The most people who go without in any situation.
 pub spec fn worst(region: Region, depots: [Size], lack: Lack) -> Int {
   worst_among(region, depots, depots, lack)
@@ -116,14 +136,51 @@ pub proof fn is_finished(region: Region, kits: [Int], count: Int, later: Int) {
   if later > count { is_finished(region, kits, count, later - 1) }
 }
 
-pub proof fn worst_ignores_order(region: Region, one: [Size], other: [Size], lack: Lack) {
-  require every site in one { other.has(site) }
-  require every site in other { one.has(site) }
-  claim worst(region, one, lack) == worst(region, other, lack)
+pub proof fn toll_ignores_order(region: Region, one: [Size], other: [Size], lack: Lack) {
+  require is_permutation(one, other)
+  claim toll(region, one, lack) == toll(region, other, lack)
 
+  prove every site in one { other.has(site) }
+  prove every site in other { one.has(site) }
   prove every lost: Size? {
     lacking(region, one, lost, lack) == lacking(region, other, lost, lack)
   }
+}
+
+pub proof fn a_loss_never_helps(region: Region, depots: [Size], lost: Size, lack: Lack) {
+  claim lacking(region, depots, lost, lack) >= lacking(region, depots, none, lack)
+
+  fewer = full_depots(region, depots, lost)
+  more_kits_never_hurt(region, fewer, full_depots(region, depots, none), region.deliveries.size)
+}
+
+proof fn more_kits_never_hurt(region: Region, fewer: [Int], more: [Int], count: Int) {
+  spec poor = replay(region, fewer, count)
+  spec rich = replay(region, more, count)
+
+  require fewer.size == more.size and every site, held in fewer { 0 <= held <= more[site] }
+
+  claim every village, needed in rich.needs { needed <= poor.needs[village] }
+  claim every site, held in rich.left { held >= poor.left[site] }
+  claim rich.needs.sum() <= poor.needs.sum()
+  claim rich.within >= poor.within
+
+  if 0 < count <= region.deliveries.size {
+    more_kits_never_hurt(region, fewer, more, count - 1)
+    nothing_is_lost(region, fewer, count)
+    nothing_is_lost(region, more, count)
+    quick_trips_come_first(region, fewer, count)
+    quick_trips_come_first(region, more, count)
+  }
+}
+
+proof fn quick_trips_come_first(region: Region, kits: [Int], count: Int) {
+  require 0 < count <= region.deliveries.size
+  claim if region.deliveries[count - 1].minutes <= region.limit {
+    replay(region, kits, count).beyond == 0
+  }
+
+  if count > 1 { quick_trips_come_first(region, kits, count - 1) }
 }
 
 // Why a site needs no more kits than it would hand out if it were full, and why any others that it

@@ -8,18 +8,30 @@ import ./region { Region }
 // What a plan is judged by. Each is added up over all the people, and lower is better.
 pub type Measure = exposed | out_of_reach | no_primary | primary_time | no_backup | backup_time
 
-// The two shortfalls in supply, the six measures, and then the cost. Lower is better, and a part
-// outweighs all that follow it.
-pub type Rank = (Int, Int, Int, Int, Int, Int, Int, Int, Int)
+// Supply, the six measures, and then the cost. Lower is better, and a part outweighs all that
+// follow it.
+pub type Rank = (SupplyRank, Int, Int, Int, Int, Int, Int, Int)
+
+// Three priorities for the people with nothing, and three for those not supplied within the limit.
+pub type SupplyRank = ((Int, Int, Int), (Int, Int, Int))
+
+pub spec fn supply_rank(region: Region, depots: [Size]) -> SupplyRank {
+  opaque
+
+  claim result.0.0 >= 0 and result.0.1 >= 0 and result.0.2 >= 0
+  claim result.1.0 >= 0 and result.1.1 >= 0 and result.1.2 >= 0
+
+  if not region.plans_stock { return ((0, 0, 0), (0, 0, 0)) }
+  (ledger.toll(region, depots, :nothing), ledger.toll(region, depots, :not_within))
+}
 
 pub spec fn rank_of(plan: Plan) -> Rank { rank(plan.region, plan.depots) }
 
 pub spec fn rank(region: Region, depots: [Size]) -> Rank {
-  claim result.0 >= 0 and result.1 >= 0 and result.8 >= 0
+  claim result.7 >= 0
 
   (
-    if region.plans_stock { ledger.worst(region, depots, :nothing) } else { 0 },
-    if region.plans_stock { ledger.worst(region, depots, :not_within) } else { 0 },
+    supply_rank(region, depots),
     total(region, depots, :exposed),
     total(region, depots, :out_of_reach),
     total(region, depots, :no_primary),

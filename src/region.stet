@@ -2,15 +2,32 @@
 import ./delivery { Delivery }
 import ./survey { Cost, Money, Site, TravelTime, Village }
 
-pub data Region {
-  villages: List<Village>,
-  sites: List<Site>,
-  times: List<List<TravelTime?>>,  // times[site][village], or none if no road joins them
+pub type Region {
+  pub readonly villages: List<Village>,
+  pub readonly sites: List<Site>,
+  pub readonly times: List<List<TravelTime?>>,  // [site][village], or none if no road joins them
+  pub readonly budget: Cost,
+  pub readonly limit: TravelTime,
+  pub readonly plans_stock: Bool,
+  pub readonly deliveries: List<Delivery>,  // every trip in order, if it plans the stock
+} where times.size == sites.size and every row in times { row.size == villages.size }
+  claim delivery.are_quickest_first(@deliveries)
+
+pub fn Region.new(
+  villages: [Village],
+  sites: [Site],
+  take times: List<List<TravelTime?>>,
   budget: Cost,
   limit: TravelTime,
   plans_stock: Bool = false,
-  deliveries: List<Delivery> = [],  // every trip in order, if it plans the stock
-} where times.size == sites.size and every row in times { row.size == villages.size }
+) -> Region {
+  claim result.villages == villages and result.sites == sites and result.times == old times
+  claim result.budget == budget and result.limit == limit and result.plans_stock == plans_stock
+  claim if plans_stock { result.has_every_delivery() }
+
+  deliveries = if plans_stock { delivery.in_order(times) } else { [] }
+  Region { villages, sites, times, budget, limit, plans_stock, deliveries }
+}
 
 pub spec fn Region.time(self, site: Int, village: Int) -> TravelTime? {
   if 0 <= site < @sites.size and 0 <= village < @villages.size {

@@ -123,13 +123,13 @@ fn reach(region: Region, assignment: Assignment) -> Text {
 
 fn supply_figures(plan: Plan, pallet: Pallet?) -> List<(Text, Text)> {
   outlook = Outlook.of(plan)
-  worst = Shortfall.of(plan)
+  shortfall = Shortfall.of(plan)
   kits = outlook.total_stock(plan.region, pallet else single_kit)
   [
     ("People supplied within the limit", outlook.usual.within.with_commas()),
-    ("  at worst", (plan.region.population() - worst.not_within).with_commas()),
+    ("  at worst", (plan.region.population() - shortfall.not_within.worst).with_commas()),
     ("People with nothing", outlook.usual.nothing.with_commas()),
-    ("  at worst", worst.nothing.with_commas()),
+    ("  at worst", shortfall.nothing.worst.with_commas()),
     ("Kits to stock", kits.text().with_commas()),
   ]
 }

@@ -1,6 +1,5 @@
 // Regions for tests.
 import random
-import ./delivery
 import ./name { Name }
 import ./region { Region }
 import ./survey { Cost, Minutes, Population, Money, Site, TravelTime, Village }
@@ -30,7 +29,7 @@ pub fn random_region(seed: u32) -> Frozen<Region> {
 
   committed = sites.filter(site => site.is_committed).sum(site => site.cost)
   budget = committed + Money(rng.below(7))
-  Frozen.of(Region { villages, sites, times, budget, limit: 30 })
+  Frozen.of(Region.new(villages, sites, times, budget, limit: 30))
 }
 
 // Two dear sites that reach most villages, and six cheap ones that reach fewer. The budget is
@@ -92,19 +91,16 @@ pub fn region(
     Site { name: Name("s{at}"), cost: costs.get(at) else 1, is_committed: committed.has(at) }
   })
 
-  Frozen.of(Region { villages, sites, times, budget, limit: 30 })
+  Frozen.of(Region.new(villages, sites, times, budget, limit: 30))
 }
 
 // The same region, with its stock to be planned.
 pub fn with_capacities(plain: Region, capacities: List<Population?>) -> Frozen<Region> {
   sites =
     List.filled_by(plain.sites.size, at => Site { ..plain.sites[at], capacity: capacities[at] })
-  Frozen.of(Region {
-    ..plain,
-    sites,
-    plans_stock: true,
-    deliveries: delivery.in_order(plain.times),
-  })
+  Frozen.of(
+    Region.new(plain.villages, sites, plain.times, plain.budget, plain.limit, plans_stock: true)
+  )
 }
 
 // Some sites hold nothing, some have no limit, and the rest can supply a village or two.

@@ -24,8 +24,24 @@ pub fn improve(old_plan: Plan) -> Plan {
   var current = copy old_plan
   loop {
     spec rank = rank_of(current)
+    spec nothing = rank.0.0
+    spec not_within = rank.0.1
 
-    decreases (rank.0, rank.1, rank.2, rank.3, rank.4, rank.5, rank.6, rank.7, rank.8)
+    decreases (
+      nothing.0,
+      nothing.1,
+      nothing.2,
+      not_within.0,
+      not_within.1,
+      not_within.2,
+      rank.1,
+      rank.2,
+      rank.3,
+      rank.4,
+      rank.5,
+      rank.6,
+      rank.7,
+    )
 
     current = best_move(current, old_plan) else return current
   }
@@ -99,8 +115,8 @@ pub fn Judge.weigh(edit self, take plan: Plan, best: Candidate, wins_tie: Bool) 
   cost = plan.cost()
   (bar, best_score, best_cost) = best.rank
   wins_otherwise = (score, cost, not wins_tie) < (best_score, best_cost, true)
-  worst = try Shortfall.if_it_beats(plan, bar, wins_otherwise, edit @blame)
-  Candidate { plan, rank: (worst, score, cost) }
+  supply = try Shortfall.if_it_beats(plan, bar, wins_otherwise, edit @blame)
+  Candidate { plan, rank: (supply, score, cost) }
 }
 
 fn Candidate.consider(edit self, take plan: Plan, edit judge: Judge) {

@@ -1,45 +1,42 @@
-// How badly a plan supplies people at worst.
-import ./ledger { worst_among }
-import ./plan { Plan }
-import ./priorities { rank_of }
-import ./supply { Supply }
+// How badly a plan supplies people.
+part proofs/shortfall
 
-// Both fields count people, and each has its own worst situation. Lower is better, and the first
-// outweighs the second.
+import ./floor { Floor, Tally }
+import ./ledger { Lack, lacking }
+import ./plan { Plan }
+import ./priorities { SupplyRank, supply_rank }
+import ./region { Region }
+
+// Lower is better. These compare field by field, so this order is the charity's priorities.
 pub data Shortfall {
-  nothing: Int = 0,     // get no kit
-  not_within: Int = 0,  // get no kit within the limit
+  nothing: Toll = Toll {},     // the people who get no kit
+  not_within: Toll = Toll {},  // and those who get none within the limit
+}
+
+pub data Toll {
+  worst: Int = 0,   // in the worst situation
+  usual: Int = 0,   // with no depot lost
+  extra: i128 = 0,  // how many more than usual when a depot is lost, added up over the depots
 }
 
 pub Shortfall is Ordered
+pub Toll is Ordered
 
 // There's no shortfall unless the stock is being planned.
-pub spec fn shortfall_of(plan: Plan) -> (Int, Int) { (rank_of(plan).0, rank_of(plan).1) }
+pub spec fn shortfall_of(plan: Plan) -> SupplyRank { supply_rank(plan.region, plan.depots) }
 
-pub spec fn Shortfall.counts(self) -> (Int, Int) { (@nothing, @not_within) }
+pub spec fn Shortfall.counts(self) -> SupplyRank { (@nothing.counts(), @not_within.counts()) }
 
-// Whether it's the plan's worst, with no depot lost or with one of the `losses`.
-spec fn Shortfall.is_worst_among(self, plan: Plan, losses: [Size]) -> Bool {
-  @nothing == worst_among(plan.region, plan.depots, losses, :nothing)
-    and @not_within == worst_among(plan.region, plan.depots, losses, :not_within)
-}
+spec fn Toll.counts(self) -> (Int, Int, Int) { (@worst, @usual, @extra) }
 
 pub fn Shortfall.of(plan: Plan) -> Shortfall {
   claim result.counts() == shortfall_of(plan)
 
   if not plan.region.plans_stock { return Shortfall {} }
-
-  var worst = Shortfall {}.including(Supply.of(plan.region, plan.depots, lost: none))
-  for at, depot in plan.depots {
-    invariant worst.is_worst_among(plan, plan.depots[..at])
-
-    worst = worst.including(Supply.of(plan.region, plan.depots, lost: depot))
-  }
-
-  worst
+  Shortfall.at_least(Floor.exact(plan.region, plan.depots), plan.region, plan.depots)
 }
 
-// Returns the plan's shortfall, or none as soon as one situation shows that it doesn't beat the
+// Returns the plan's shortfall, or none as soon as enough situations show that it doesn't beat the
 // bar. Most plans fail by the same few losses, so those are tried first. `blame` counts how many
 // plans the loss of each site has ruled out, and only affects the speed.
 pub fn Shortfall.if_it_beats(
@@ -52,36 +49,66 @@ pub fn Shortfall.if_it_beats(
   claim (result is not none)
     == (shortfall_of(plan) < bar.counts() or (wins_tie and shortfall_of(plan) == bar.counts()))
 
-  var worst = Shortfall {}
-  if not worst.beats(bar, wins_tie) { return none }
-  if not plan.region.plans_stock { return worst }
+  region = plan.region
+  var least = Shortfall {}
+  if not least.beats(bar, wins_tie) { return none }
+  if not region.plans_stock { return least }
+
+  var floor = Floor.zero(region)
+  floor.work_out(region, plan.depots, lost: none)
+  least = Shortfall.at_least(floor, region, plan.depots)
+  if not least.beats(bar, wins_tie) { return none }
 
   losses = plan.depots.sorted_by(depot => -blame[depot])
   for at, depot in losses {
-    invariant worst.nothing <= shortfall_of(plan).0 and worst.not_within <= shortfall_of(plan).1
-    invariant every tried in losses[..at] {
-      worst.nothing >= ledger.lacking(plan.region, plan.depots, tried, :nothing)
-        and worst.not_within >= ledger.lacking(plan.region, plan.depots, tried, :not_within)
-    }
+    invariant floor.is_for(region, plan.depots) and floor.is_exact(region, plan.depots, none)
+    invariant every tried in losses[..at] { floor.is_exact(region, plan.depots, tried) }
+    invariant least.beats(bar, wins_tie)
+    invariant if at == losses.size { least.counts() == shortfall_of(plan) }
 
-    worst = worst.including(Supply.of(plan.region, plan.depots, lost: depot))
-    if not worst.beats(bar, wins_tie) {
+    floor.work_out(region, plan.depots, lost: depot)
+    least = Shortfall.at_least(floor, region, plan.depots)
+    if not least.beats(bar, wins_tie) {
       blame[depot] += 1
       return none
     }
   }
 
-  worst = worst.including(Supply.of(plan.region, plan.depots, lost: none))
-  if worst.beats(bar, wins_tie) { worst } else { none }
+  least
 }
 
 fn Shortfall.beats(self, bar: Shortfall, wins_tie: Bool) -> Bool {
   self < bar or (wins_tie and self == bar)
 }
 
-fn Shortfall.including(self, situation: Supply) -> Shortfall {
-  Shortfall {
-    nothing: max(@nothing, situation.nothing),
-    not_within: max(@not_within, situation.beyond + situation.nothing),
+// The least shortfall that the floor allows, which is the true one once all of it is worked out.
+fn Shortfall.at_least(floor: Floor, region: Region, depots: [Size]) -> Shortfall {
+  proved require region.plans_stock and floor.is_for(region, depots)
+  claim result.counts() <= supply_rank(region, depots)
+  claim if floor.is_exact(region, depots, none)
+      and every depot in depots { floor.is_exact(region, depots, depot) } {
+    result.counts() == supply_rank(region, depots)
   }
+
+  nothing = Toll.of(floor.nothing, depots)
+  not_within = Toll.of(floor.not_within, depots)
+  proof toll_is_no_higher(region, depots, :nothing, floor.nothing, nothing)
+  proof toll_is_no_higher(region, depots, :not_within, floor.not_within, not_within)
+  Shortfall { nothing, not_within }
+}
+
+// A loss never helps, so one that hasn't been worked out leaves at least the usual number without.
+fn Toll.of(tally: Tally, depots: [Size]) -> Toll {
+  claim result.sums_up(tally, depots)
+
+  var toll = Toll { worst: tally.usual, usual: tally.usual }
+  for at, depot in depots {
+    invariant toll.sums_up(tally, depots[..at])
+
+    people = max(tally.losses[depot], tally.usual)
+    toll.worst = max(toll.worst, people)
+    toll.extra += people - tally.usual
+  }
+
+  toll
 }

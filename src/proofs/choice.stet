@@ -37,8 +37,8 @@ proof fn order_is_ignored(region: Region, one: [Size], other: [Size]) {
   prove is_permutation(one, other)
 
   priorities.exposed_is_total(region, one)
-  ledger.worst_ignores_order(region, one, other, :nothing)
-  ledger.worst_ignores_order(region, one, other, :not_within)
+  ledger.toll_ignores_order(region, one, other, :nothing)
+  ledger.toll_ignores_order(region, one, other, :not_within)
   prove every measure: Measure { total(region, one, measure) == total(region, other, measure) } by {
     prove every village in 0..region.villages.size {
       share(region, one, village, measure) == share(region, other, village, measure)

@@ -1,10 +1,9 @@
 // What the search's proofs need, apart from the claims that its callers rely on.
 part of search
 
-spec fn as_rank(worst: Shortfall, score: Score, cost: Money) -> Rank {
+spec fn as_rank(supply: Shortfall, score: Score, cost: Money) -> Rank {
   (
-    worst.nothing,
-    worst.not_within,
+    supply.counts(),
     score.part(:exposed),
     score.part(:out_of_reach),
     score.part(:no_primary),

@@ -1,0 +1,69 @@
+// What's known so far of how many people a plan leaves without, in each of its situations.
+import ./ledger { Lack, lacking }
+import ./region { Region }
+import ./supply { Supply }
+
+// No count is above the true one, so a plan that looks bad by these is at least that bad.
+pub data Floor { nothing: Tally, not_within: Tally }
+
+// Counts the people who go without.
+pub data Tally {
+  usual: Int,         // with no depot lost
+  losses: List<Int>,  // with each site lost, though only the plan's depots matter
+}
+
+pub spec fn Floor.is_for(self, region: Region, depots: [Size]) -> Bool {
+  @nothing.is_floor(region, depots, :nothing) and @not_within.is_floor(region, depots, :not_within)
+}
+
+pub spec fn Floor.is_exact(self, region: Region, depots: [Size], lost: Size?) -> Bool {
+  @nothing.count(lost) == lacking(region, depots, lost, :nothing)
+    and @not_within.count(lost) == lacking(region, depots, lost, :not_within)
+}
+
+pub spec fn Tally.count(self, lost: Size?) -> Int {
+  if lost is some(site) { @losses.get(site) else 0 } else { @usual }
+}
+
+pub spec fn Tally.is_floor(self, region: Region, depots: [Size], lack: Lack) -> Bool {
+  @usual <= lacking(region, depots, none, lack)
+    and every depot in depots { @count(depot) <= lacking(region, depots, depot, lack) }
+}
+
+pub fn Floor.zero(region: Region) -> Floor {
+  tally = Tally { usual: 0, losses: List.filled(region.sites.size, 0) }
+  Floor { nothing: tally, not_within: tally }
+}
+
+// Hands out the kits in one situation, and keeps its true counts.
+pub fn Floor.work_out(edit self, region: Region, depots: [Size], lost: Size?) {
+  proved require @is_for(region, depots)
+  claim @is_for(region, depots) and @is_exact(region, depots, lost)
+  claim every other: Size? {
+    if (old self).is_exact(region, depots, other) { @is_exact(region, depots, other) }
+  }
+
+  supply = Supply.of(region, depots, lost)
+  @nothing.set(lost, supply.nothing)
+  @not_within.set(lost, supply.beyond + supply.nothing)
+}
+
+fn Tally.set(edit self, lost: Size?, people: Int) {
+  if lost is some(site) { @losses[site] = people } else { @usual = people }
+}
+
+pub fn Floor.exact(region: Region, depots: [Size]) -> Floor {
+  claim result.is_for(region, depots) and result.is_exact(region, depots, none)
+  claim every depot in depots { result.is_exact(region, depots, depot) }
+
+  var floor = Floor.zero(region)
+  floor.work_out(region, depots, lost: none)
+  for at, depot in depots {
+    invariant floor.is_for(region, depots) and floor.is_exact(region, depots, none)
+    invariant every done in depots[..at] { floor.is_exact(region, depots, done) }
+
+    floor.work_out(region, depots, lost: depot)
+  }
+
+  floor
+}
