@@ -61,6 +61,21 @@ def with_capacities(rng, region):
     return region._replace(capacities=[capacity() for _ in region.sites])
 
 
+def with_island(region, people, capacities=(), time=0):
+    """Adds a village whose only roads lead to new sites, and the money to open one of those."""
+    name = f"Isle {len(region.villages)}"
+    piers = [f"{name} Pier {at}" for at in range(len(capacities))]
+    return region._replace(
+        villages=region.villages + [name],
+        people=region.people + [people],
+        sites=region.sites + piers,
+        costs=region.costs + [100] * len(piers),
+        capacities=region.capacities + list(capacities),
+        roads=region.roads + [(name, pier, time) for pier in piers],
+        budget=region.budget + (100 if piers else 0),
+    )
+
+
 def with_pallet(rng, region):
     """A pallet may hold one kit, a few, just a village's worth, or more than any depot needs."""
     sizes = [1, 2, 3, 48, 500, rng.choice(region.people), sum(region.people) + 1]

@@ -2,6 +2,7 @@
 import csv
 import os
 import re
+import resource
 import subprocess
 
 import model
@@ -12,6 +13,24 @@ def run_program(region):
     outcome = subprocess.run(command_for(region), capture_output=True, encoding="utf-8")
     assert outcome.returncode == 0, outcome.stderr
     return outcome.stdout, outcome.stderr
+
+
+def run_timed(region, most_seconds):
+    """Returns the report, and the processor's time for it. A run that takes too long is stopped."""
+
+    def seconds_used():
+        return os.times().children_user + os.times().children_system
+
+    def set_limit():
+        # Python's process gets the same limit, and may need longer than the program does.
+        resource.setrlimit(resource.RLIMIT_CPU, (round(most_seconds) + 30,) * 2)
+
+    command, start = command_for(region), seconds_used()
+    outcome = subprocess.run(command, capture_output=True, encoding="utf-8", preexec_fn=set_limit)
+    seconds = seconds_used() - start
+    assert seconds < most_seconds, f"it ran for {seconds:.1f} seconds, of {most_seconds:.1f} allowed"
+    assert outcome.returncode == 0, outcome.stderr
+    return outcome.stdout, seconds
 
 
 def command_for(region):

@@ -1,0 +1,57 @@
+#!/usr/bin/env python3
+"""Tests that people whom no plan can help don't slow --stock down.
+
+It's the processor's time that's measured, since other tests run beside this one.
+"""
+import random
+import sys
+
+sys.dont_write_bytecode = True
+
+import model
+from report_check import run_timed
+
+
+def draw_grid(width, budget):
+    """A tenth of the villages have a site, with no limit on its capacity."""
+    rng, steps = random.Random(1), range(width)
+    villages = [f"v{x}_{y}" for x in steps for y in steps]
+    people = [rng.randint(50, 2000) for _ in villages]
+    roads = [
+        (f"v{x}_{y}", f"v{to_x}_{to_y}", 100 * rng.randint(5, 25))
+        for x in steps
+        for y in steps
+        for to_x, to_y in [(x + 1, y), (x, y + 1)]
+        if max(to_x, to_y) < width
+    ]
+    sites = rng.sample(villages, len(villages) // 10)
+    return model.Region(
+        villages=villages,
+        people=people,
+        sites=sites,
+        costs=[100] * len(sites),
+        committed=[],
+        roads=roads,
+        budget=100 * budget,
+        limit=100 * 400,
+        capacities=[None] * len(sites),
+    )
+
+
+def compare(plain, others):
+    _, usual = run_timed(plain, most_seconds=10)
+    print(f"{len(plain.villages):,} villages: {usual:.1f} seconds")
+    for title, region in others.items():
+        print(f"  with {title}: ", end="", flush=True)
+        _, seconds = run_timed(region, most_seconds=2 * max(usual, 1))  # Less is mostly noise.
+        print(f"{seconds:.1f} seconds")
+
+
+grid = draw_grid(50, budget=40)
+compare(
+    grid,
+    {
+        "an island": model.with_island(grid, 50),
+        "an island that has a site": model.with_island(grid, 50, [None]),
+    },
+)
