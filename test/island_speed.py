@@ -55,3 +55,23 @@ compare(
         "an island that has a site": model.with_island(grid, 50, [None]),
     },
 )
+
+# The other ways in which people can be beyond help, on a smaller grid to save Python's time.
+grid = draw_grid(36, budget=25)
+archipelago = grid
+for at in range(12):
+    archipelago = model.with_island(archipelago, 50 + at, [[], [None], [10], [10, 20]][at % 4])
+
+with_pier = model.with_island(grid, 50, [None])
+compare(
+    grid,
+    {
+        "an island whose site is too small": model.with_island(grid, 50, [10]),
+        "an island whose site is too dear": with_pier._replace(costs=grid.costs + [10**6]),
+        "an island whose site is too far": model.with_island(grid, 50, [None], time=grid.limit + 1),
+        "twelve islands": archipelago,
+        "a village that's beyond the limit of every site": model.with_island(grid, 50)._replace(
+            villages=grid.villages + ["Peak"], roads=grid.roads + [("Peak", "v0_0", grid.limit + 1)]
+        ),
+    },
+)

@@ -3,11 +3,11 @@
 money for six of them.
 
 Every site is within the limit of some villages, or of all of them, so that the rules allow nearly
-every plan. One village is on no road, so there's always someone left to supply. It's the processor's
-time that's measured, since other tests run beside this one. An argument sets how many sites there's
-money for, and then the times are only printed.
+every plan. Each region is timed with no island, with one that has no site, and with a large one that
+has a site, whose loss is the worst of any plan. It's the processor's time that's measured, since
+other tests run beside this one. An argument sets how many sites there's money for, and then each run
+may take ten minutes.
 """
-import os
 import random
 import sys
 from itertools import product
@@ -15,13 +15,9 @@ from itertools import product
 sys.dont_write_bytecode = True
 
 import model
-from report_check import check_report, run_program
+from report_check import check_report, run_timed
 
 AFFORDABLE = int(sys.argv[1]) if len(sys.argv) > 1 else 6
-
-
-def seconds_used():
-    return os.times().children_user + os.times().children_system
 
 
 def draw_region(rng, uncommitted, committed):
@@ -36,24 +32,32 @@ def draw_region(rng, uncommitted, committed):
         roads=[(*ends, rng.randint(2000, 5900)) for ends in product(villages[1:], sites)],
         budget=100 * (committed + AFFORDABLE),
         limit=None,
+        capacities=[None] * len(sites),
     )
+
+
+def variants(region):
+    """The drawn region's first village is on no road."""
+    mainland = region._replace(villages=region.villages[1:], people=region.people[1:])
+    with_pier = model.with_island(mainland, sum(region.people), [None])
+    return [mainland, region, with_pier._replace(committed=region.committed + [len(region.sites)])]
 
 
 rng = random.Random(1)
 for uncommitted, committed in product((20, 40), (0, 10)):
     plain = draw_region(rng, uncommitted, committed)
-    times = model.travel_times(plain)
+    tables = [model.travel_times(region) for region in variants(plain)]
     share = sum(plain.people) // (committed + AFFORDABLE)
     slowest = 0
 
-    # The depots hold too few kits, about enough, or plenty.
+    # The depots hold too few kits, about enough, or plenty. If they're alike, many plans tie.
     for limit, most in product((30, 60), (share, 2 * share, 20 * share)):
-        capacities = [rng.randint(most // 4, most) for _ in plain.sites]
-        region = plain._replace(limit=100 * limit, capacities=capacities)
-        start = seconds_used()
-        report, _ = run_program(region)
-        slowest = max(slowest, seconds_used() - start)
-        check_report(region, times, report)
+        drawn = [rng.randint(most // 4, most) for _ in plain.sites]
+        for capacities in (drawn, [drawn[0]] * len(drawn)):
+            regions = variants(plain._replace(limit=100 * limit, capacities=capacities))
+            for region, times in zip(regions, tables):
+                report, seconds = run_timed(region, most_seconds=10 if AFFORDABLE <= 6 else 600)
+                slowest = max(slowest, seconds)
+                check_report(region, times, report)
 
     print(f"{uncommitted} uncommitted sites and {committed} committed: {slowest:.1f} seconds")
-    assert slowest < 10 or AFFORDABLE > 6
