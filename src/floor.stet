@@ -1,4 +1,5 @@
 // What's known so far of how many people a plan leaves without, in each of its situations.
+import ./island
 import ./ledger { Lack, lacking }
 import ./region { Region }
 import ./supply { Supply }
@@ -16,6 +17,14 @@ pub spec fn Floor.is_for(self, region: Region, depots: [Size]) -> Bool {
   @nothing.is_floor(region, depots, :nothing) and @not_within.is_floor(region, depots, :not_within)
 }
 
+// Whether it's a floor with every site open, and so with any of them. That only matters if the
+// stock is planned.
+pub spec fn Floor.is_for_any_plan(self, region: Region) -> Bool {
+  opaque
+
+  not region.plans_stock or @is_for(region, every_site(region))
+}
+
 pub spec fn Floor.is_exact(self, region: Region, depots: [Size], lost: Size?) -> Bool {
   @nothing.count(lost) == lacking(region, depots, lost, :nothing)
     and @not_within.count(lost) == lacking(region, depots, lost, :not_within)
@@ -30,7 +39,7 @@ pub spec fn Tally.is_floor(self, region: Region, depots: [Size], lack: Lack) -> 
     and every depot in depots { @count(depot) <= lacking(region, depots, depot, lack) }
 }
 
-pub fn Floor.zero(region: Region) -> Floor {
+fn Floor.zero(region: Region) -> Floor {
   tally = Tally { usual: 0, losses: List.filled(region.sites.size, 0) }
   Floor { nothing: tally, not_within: tally }
 }
@@ -46,6 +55,10 @@ pub fn Floor.work_out(edit self, region: Region, depots: [Size], lost: Size?) {
   supply = Supply.of(region, depots, lost)
   @nothing.set(lost, supply.nothing)
   @not_within.set(lost, supply.beyond + supply.nothing)
+}
+
+pub fn Tally.get(self, lost: Size?) -> Int {
+  if lost is some(site) { @losses[site] } else { @usual }
 }
 
 fn Tally.set(edit self, lost: Size?, people: Int) {
@@ -66,4 +79,31 @@ pub fn Floor.exact(region: Region, depots: [Size]) -> Floor {
   }
 
   floor
+}
+
+// A floor for every plan: the people who would go without even if all the sites were open.
+pub fn Floor.unavoidable(region: Region) -> Floor {
+  claim result.is_for_any_plan(region)
+
+  if region.plans_stock { Floor.exact(region, every_site(region)) } else { Floor.zero(region) }
+}
+
+fn every_site(region: Region) -> List<Size> {
+  List.filled_by(region.sites.size, site => Size(site))
+}
+
+// What can be told of a plan without handing out any kits.
+pub fn Floor.quick(region: Region, depots: [Size], unavoidable: Floor) -> Floor {
+  proved require region.plans_stock and unavoidable.is_for_any_plan(region)
+  proved require region.are_different_sites(depots)
+  claim result.is_for(region, depots)
+
+  nothing = island.short_of_kits(region, depots)
+  var not_within = copy unavoidable.not_within
+  not_within.usual = max(not_within.usual, nothing.usual)
+  for depot in depots {
+    not_within.losses[depot] = max(not_within.losses[depot], nothing.losses[depot])
+  }
+
+  Floor { nothing, not_within }
 }

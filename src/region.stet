@@ -1,5 +1,6 @@
 // Everything that a plan is made from and judged by. Sites and villages go by their positions.
 import ./delivery { Delivery }
+import ./island { Islands }
 import ./survey { Cost, Money, Site, TravelTime, Village }
 
 pub type Region {
@@ -10,8 +11,12 @@ pub type Region {
   pub readonly limit: TravelTime,
   pub readonly plans_stock: Bool,
   pub readonly deliveries: List<Delivery>,  // every trip in order, if it plans the stock
+  pub readonly islands: Islands,            // going by those trips
+  people: Int,
 } where times.size == sites.size and every row in times { row.size == villages.size }
   claim delivery.are_quickest_first(@deliveries)
+  claim @islands.are_for(@villages, @sites.size, @deliveries)
+  claim @people == @villages.sum(village => village.population)
 
 pub fn Region.new(
   villages: [Village],
@@ -26,7 +31,9 @@ pub fn Region.new(
   claim if plans_stock { result.has_every_delivery() }
 
   deliveries = if plans_stock { delivery.in_order(times) } else { [] }
-  Region { villages, sites, times, budget, limit, plans_stock, deliveries }
+  islands = Islands.new(villages, sites.size, deliveries)
+  people = villages.sum(village => village.population)
+  Region { villages, sites, times, budget, limit, plans_stock, deliveries, islands, people }
 }
 
 pub spec fn Region.time(self, site: Int, village: Int) -> TravelTime? {
@@ -111,7 +118,10 @@ pub spec fn Region.is_feasible(self, depots: [Size], old_depots: [Size]) -> Bool
     and @cuts_nobody_off(depots, old_depots)
 }
 
-pub fn Region.population(self) -> Int { @villages.sum(village => village.population) }
+pub fn Region.population(self) -> Int { @people }
+
+// The kits that a site can hold. A kit for everyone is as good as no limit.
+pub fn Region.room(self, site: Size) -> Int { @sites[site].capacity else @people }
 
 pub fn Region.cost(self, depots: [Size]) -> Money {
   claim result.units == depots.sum(site => @price(site))

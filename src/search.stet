@@ -1,6 +1,8 @@
 // Improves on the old plan by exchanging open and closed sites.
 part proofs/search
 
+import ./blame { Blame }
+import ./floor { Floor }
 import ./plan { Plan }
 import ./priorities { Measure, Rank, rank_of, share }
 import ./region { Region }
@@ -21,7 +23,7 @@ pub fn improve(old_plan: Plan) -> Plan {
   claim is_local_best(result, old_plan)
   claim terminates
 
-  var current = copy old_plan
+  var current = copy old_plan, judge = Judge.new(old_plan)
   loop {
     spec rank = rank_of(current)
     spec nothing = rank.0.0
@@ -43,7 +45,7 @@ pub fn improve(old_plan: Plan) -> Plan {
       rank.7,
     )
 
-    current = best_move(current, old_plan) else return current
+    current = best_move(current, edit judge, old_plan) else return current
   }
 }
 
@@ -87,24 +89,28 @@ pub fn Candidate.new(take plan: Plan) -> Candidate {
 }
 
 // Compares plans with the best so far.
-pub type Judge { pub readonly most_exposed: Int, blame: List<Int> }
+pub type Judge { pub readonly most_exposed: Int, unavoidable: Floor, blame: Blame }
 
 pub fn Judge.new(old_plan: Plan) -> Judge {
   claim result.is_for(old_plan)
 
-  blame = List.filled(old_plan.region.sites.size, 0)
-  Judge { most_exposed: Score.of_plan(old_plan).exposed, blame }
+  unavoidable = Floor.unavoidable(old_plan.region)
+  blame = Blame.new(old_plan.region.sites.size)
+  Judge { most_exposed: Score.of_plan(old_plan).exposed, unavoidable, blame }
 }
 
 pub spec fn Judge.is_for(self, old_plan: Plan) -> Bool {
-  @most_exposed == old_plan.people_exposed()
+  @most_exposed == old_plan.people_exposed() and @knows(old_plan.region)
 }
+
+pub spec fn Judge.knows(self, region: Region) -> Bool { @unavoidable.is_for_any_plan(region) }
 
 // Returns the plan if it's better than `best`, and exposes no more people than the old plan does.
 pub fn Judge.weigh(edit self, take plan: Plan, best: Candidate, wins_tie: Bool) -> Candidate? {
   spec ours = rank_of(old plan)
   spec is_better = ours < rank_of(best.plan) or (wins_tie and ours == rank_of(best.plan))
 
+  proved require @knows(plan.region)
   claim (result is not none) == (is_better and (old plan).people_exposed() <= @most_exposed)
   claim if result is some(better) { identical(better.plan, old plan) }
 
@@ -115,13 +121,26 @@ pub fn Judge.weigh(edit self, take plan: Plan, best: Candidate, wins_tie: Bool) 
   cost = plan.cost()
   (bar, best_score, best_cost) = best.rank
   wins_otherwise = (score, cost, not wins_tie) < (best_score, best_cost, true)
-  supply = try Shortfall.if_it_beats(plan, bar, wins_otherwise, edit @blame)
+  supply = try Shortfall.if_it_beats(plan, bar, wins_otherwise, @unavoidable, edit @blame)
   Candidate { plan, rank: (supply, score, cost) }
+}
+
+// Whether `rest` with the site open is worth building, given the score that it would have.
+fn Judge.could_win(self, rest: Plan, site: Size, score: Score, best: Candidate) -> Bool {
+  proved require @knows(rest.region) and score.is_for(rest.region, rest.depots + [site])
+  proved require not rest.depots.has(site)
+  claim result or priorities.rank(rest.region, rest.depots + [site]) >= rank_of(best.plan)
+
+  cost = rest.cost() + rest.region.sites[site].cost
+  (Shortfall {}, score, cost) < best.rank
+    and (Shortfall.at_best(rest.region, rest.depots + [site], @unavoidable), score, cost)
+      < best.rank
 }
 
 fn Candidate.consider(edit self, take plan: Plan, edit judge: Judge) {
   spec keeps_backups = (old plan).people_exposed() <= (old judge).most_exposed
 
+  proved require judge.knows(plan.region)
   claim identical(@plan, old @plan) or (identical(@plan, old plan) and keeps_backups)
   claim rank_of(@plan) <= rank_of(old @plan)
   claim if keeps_backups { rank_of(@plan) <= rank_of(old plan) }
@@ -130,8 +149,8 @@ fn Candidate.consider(edit self, take plan: Plan, edit judge: Judge) {
 }
 
 // Returns the best plan that's one move away, or none if that's no better than the current one.
-fn best_move(current: Plan, old_plan: Plan) -> Plan? {
-  proved require is_allowed(current, old_plan)
+fn best_move(current: Plan, edit judge: Judge, old_plan: Plan) -> Plan? {
+  proved require is_allowed(current, old_plan) and judge.is_for(old_plan)
   claim if result is some(next) { is_allowed(next, old_plan) }
   claim if result is some(next) and not current.region.plans_stock {
     next.people_exposed() <= current.people_exposed()
@@ -140,7 +159,6 @@ fn best_move(current: Plan, old_plan: Plan) -> Plan? {
   claim if result is some(next) { rank_of(next) < rank_of(current) }
   claim if result is none { is_local_best(current, old_plan) }
 
-  var judge = Judge.new(old_plan)
   start = Candidate.new(current)
   openings = openings_for(current)
   closable = current.depots.filter(depot => not current.region.sites[depot].is_committed)
@@ -234,10 +252,8 @@ fn try_exchanges(
     if not completes(rest, opening.site, dropped, old_plan) { continue }
 
     score = exchange_score(opening, rest, current, moved)
-    cost = rest.cost() + rest.region.sites[opening.site].cost
     proof priorities.exposed_is_total(old_plan.region, rest.depots + [opening.site])
-    could_win = (Shortfall {}, score, cost) < best.rank
-    if could_win and score.exposed <= judge.most_exposed {
+    if score.exposed <= judge.most_exposed and judge.could_win(rest, opening.site, score, best) {
       best.consider(rest.opening(opening.site), edit judge)
     }
   }

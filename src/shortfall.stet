@@ -1,6 +1,7 @@
 // How badly a plan supplies people.
 part proofs/shortfall
 
+import ./blame { Blame }
 import ./floor { Floor, Tally }
 import ./ledger { Lack, lacking }
 import ./plan { Plan }
@@ -36,15 +37,25 @@ pub fn Shortfall.of(plan: Plan) -> Shortfall {
   Shortfall.at_least(Floor.exact(plan.region, plan.depots), plan.region, plan.depots)
 }
 
+// The least shortfall that the depots could have, going by what's quick to tell.
+pub fn Shortfall.at_best(region: Region, depots: [Size], unavoidable: Floor) -> Shortfall {
+  proved require region.are_different_sites(depots) and unavoidable.is_for_any_plan(region)
+  claim result.counts() <= supply_rank(region, depots)
+
+  if not region.plans_stock { return Shortfall {} }
+  Shortfall.at_least(Floor.quick(region, depots, unavoidable), region, depots)
+}
+
 // Returns the plan's shortfall, or none as soon as enough situations show that it doesn't beat the
-// bar. Most plans fail by the same few losses, so those are tried first. `blame` counts how many
-// plans the loss of each site has ruled out, and only affects the speed.
+// bar.
 pub fn Shortfall.if_it_beats(
   plan: Plan,
   bar: Shortfall,
   wins_tie: Bool,
-  edit blame: [Int],
+  unavoidable: Floor,
+  edit blame: Blame,
 ) -> Shortfall? {
+  proved require unavoidable.is_for_any_plan(plan.region)
   claim if result is some(found) { found.counts() == shortfall_of(plan) }
   claim (result is not none)
     == (shortfall_of(plan) < bar.counts() or (wins_tie and shortfall_of(plan) == bar.counts()))
@@ -54,22 +65,20 @@ pub fn Shortfall.if_it_beats(
   if not least.beats(bar, wins_tie) { return none }
   if not region.plans_stock { return least }
 
-  var floor = Floor.zero(region)
-  floor.work_out(region, plan.depots, lost: none)
-  least = Shortfall.at_least(floor, region, plan.depots)
-  if not least.beats(bar, wins_tie) { return none }
+  var floor = Floor.quick(region, plan.depots, unavoidable)
+  if not Shortfall.at_least(floor, region, plan.depots).beats(bar, wins_tie) { return none }
 
-  losses = plan.depots.sorted_by(depot => -blame[depot])
-  for at, depot in losses {
-    invariant floor.is_for(region, plan.depots) and floor.is_exact(region, plan.depots, none)
-    invariant every tried in losses[..at] { floor.is_exact(region, plan.depots, tried) }
+  situations = blame.likeliest_first(plan.depots)
+  for at, lost in situations {
+    invariant floor.is_for(region, plan.depots)
+    invariant every tried in situations[..at] { floor.is_exact(region, plan.depots, tried) }
     invariant least.beats(bar, wins_tie)
-    invariant if at == losses.size { least.counts() == shortfall_of(plan) }
+    invariant if at == situations.size { least.counts() == shortfall_of(plan) }
 
-    floor.work_out(region, plan.depots, lost: depot)
+    floor.work_out(region, plan.depots, lost)
     least = Shortfall.at_least(floor, region, plan.depots)
     if not least.beats(bar, wins_tie) {
-      blame[depot] += 1
+      blame.add(lost)
       return none
     }
   }

@@ -27,11 +27,22 @@ test "giving up early only rules out the plans that don't beat the bar" (
   plans = every_set_of_sites(region).map(depots => Plan.new(region, depots))
   bar = Shortfall.of(try rng.choice(plans))
 
-  var blame = List.filled(region.sites.size, 0)
+  unavoidable = Floor.unavoidable(region)
+  var blame = Blame.new(region.sites.size)
   for plan in plans {
     worst = Shortfall.of(plan)
     is_better = if wins_tie { worst <= bar } else { worst < bar }
-    expect Shortfall.if_it_beats(plan, bar, wins_tie, edit blame)
+    expect Shortfall.if_it_beats(plan, bar, wins_tie, unavoidable, edit blame)
       == if is_better { worst } else { none }
+  }
+}
+
+test "no plan does better than it could at best" (seed: u32) {
+  var rng = random.new(seed)
+  for plain in [samples.random_region(seed), samples.region_with_islands(seed)] {
+    region = samples.with_random_capacities(plain, seed)
+    depots = try rng.choice(every_set_of_sites(region))
+    expect Shortfall.at_best(region, depots, Floor.unavoidable(region))
+      <= Shortfall.of(Plan.new(region, depots))
   }
 }

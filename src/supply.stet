@@ -1,4 +1,5 @@
 // Who gets a kit in one situation: with no depot lost, or with one.
+import ./island
 import ./ledger { Ledger, full_depots, outcome, replay }
 import ./region { Region }
 
@@ -36,21 +37,21 @@ pub fn Supply.of(region: Region, depots: [Size], lost: Size?) -> Supply {
   claim result.within + result.beyond + result.nothing == ledger.people(region)
 
   var kits = List.filled(region.sites.size, 0)
-  people = region.population()
   for at, depot in depots {
     invariant kits == full_depots(region, depots[..at], lost)
 
-    // A kit for everyone is as good as no limit.
-    if depot != lost { kits[depot] = region.sites[depot].capacity else people }
+    if depot != lost { kits[depot] = region.room(depot) }
   }
 
   proof ledger.nothing_is_lost(region, kits, region.deliveries.size)
-  hand_out(region, kits)
+  hand_out(region, kits, hopeless: island.short_of_kits(region, depots).get(lost))
 }
 
-// Makes the region's deliveries in order, when each site starts with that many kits.
-fn hand_out(region: Region, kits: [Int]) -> Supply {
+// Makes the region's deliveries in order, when each site starts with that many kits. It's known
+// that `hopeless` people will get nothing, so it can stop once all the others have a kit.
+fn hand_out(region: Region, kits: [Int], hopeless: Int) -> Supply {
   proved require every held in kits { held >= 0 }
+  proved require hopeless <= replay(region, kits, region.deliveries.size).needs.sum()
   claim result.agrees_with(kits, replay(region, kits, region.deliveries.size))
 
   var needs = region.villages.map(village => Int(village.population)), left = copy kits
@@ -66,7 +67,7 @@ fn hand_out(region: Region, kits: [Int]) -> Supply {
     left[delivery.site] -= given
     nothing -= given
     if delivery.minutes <= region.limit { within += given } else { beyond += given }
-    if nothing == 0 or (left[delivery.site] == 0 and left.all(held => held == 0)) {
+    if nothing == hopeless {
       proof ledger.is_finished(region, kits, at + 1, region.deliveries.size)
       break
     }

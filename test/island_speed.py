@@ -5,6 +5,7 @@ It's the processor's time that's measured, since other tests run beside this one
 """
 import random
 import sys
+import time
 
 sys.dont_write_bytecode = True
 
@@ -39,11 +40,14 @@ def draw_grid(width, budget):
 
 
 def compare(plain, others):
+    """Each of the others may add as much time again as the whole plain run takes."""
+    start = time.monotonic()
     _, usual = run_timed(plain, most_seconds=10)
+    whole_run = time.monotonic() - start  # Only this includes the old module's share.
     print(f"{len(plain.villages):,} villages: {usual:.1f} seconds")
     for title, region in others.items():
         print(f"  with {title}: ", end="", flush=True)
-        _, seconds = run_timed(region, most_seconds=2 * max(usual, 1))  # Less is mostly noise.
+        _, seconds = run_timed(region, most_seconds=usual + whole_run)
         print(f"{seconds:.1f} seconds")
 
 

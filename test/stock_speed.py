@@ -8,8 +8,12 @@ has a site, whose loss is the worst of any plan. It's the processor's time that'
 other tests run beside this one. An argument sets how many sites there's money for, and then each run
 may take ten minutes.
 """
+import contextlib
+import multiprocessing
+import os
 import random
 import sys
+import tempfile
 from itertools import product
 
 sys.dont_write_bytecode = True
@@ -43,21 +47,28 @@ def variants(region):
     return [mainland, region, with_pier._replace(committed=region.committed + [len(region.sites)])]
 
 
+def time_run(region, times):
+    with tempfile.TemporaryDirectory(dir=".") as folder, contextlib.chdir(folder):
+        report, seconds = run_timed(region, most_seconds=10 if AFFORDABLE <= 6 else 600)
+    check_report(region, times, report)
+    return seconds
+
+
+os.environ["PROGRAM"] = os.path.abspath(os.environ["PROGRAM"])
 rng = random.Random(1)
 for uncommitted, committed in product((20, 40), (0, 10)):
     plain = draw_region(rng, uncommitted, committed)
     tables = [model.travel_times(region) for region in variants(plain)]
     share = sum(plain.people) // (committed + AFFORDABLE)
-    slowest = 0
+    runs = []
 
     # The depots hold too few kits, about enough, or plenty. If they're alike, many plans tie.
     for limit, most in product((30, 60), (share, 2 * share, 20 * share)):
         drawn = [rng.randint(most // 4, most) for _ in plain.sites]
         for capacities in (drawn, [drawn[0]] * len(drawn)):
             regions = variants(plain._replace(limit=100 * limit, capacities=capacities))
-            for region, times in zip(regions, tables):
-                report, seconds = run_timed(region, most_seconds=10 if AFFORDABLE <= 6 else 600)
-                slowest = max(slowest, seconds)
-                check_report(region, times, report)
+            runs += zip(regions, tables)
 
+    with multiprocessing.get_context("fork").Pool(3) as pool:
+        slowest = max(pool.starmap(time_run, runs))
     print(f"{uncommitted} uncommitted sites and {committed} committed: {slowest:.1f} seconds")
