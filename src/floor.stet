@@ -46,7 +46,7 @@ fn Floor.zero(region: Region) -> Floor {
 
 // Hands out the kits in one situation, and keeps its true counts.
 pub fn Floor.work_out(edit self, region: Region, depots: [Size], lost: Size?) {
-  proved require @is_for(region, depots)
+  proved require @is_for(region, depots) and region.are_different_sites(depots)
   claim @is_for(region, depots) and @is_exact(region, depots, lost)
   claim every other: Size? {
     if (old self).is_exact(region, depots, other) { @is_exact(region, depots, other) }
@@ -66,6 +66,7 @@ fn Tally.set(edit self, lost: Size?, people: Int) {
 }
 
 pub fn Floor.exact(region: Region, depots: [Size]) -> Floor {
+  proved require region.are_different_sites(depots)
   claim result.is_for(region, depots) and result.is_exact(region, depots, none)
   claim every depot in depots { result.is_exact(region, depots, depot) }
 
@@ -89,6 +90,9 @@ pub fn Floor.unavoidable(region: Region) -> Floor {
 }
 
 fn every_site(region: Region) -> List<Size> {
+  claim region.are_different_sites(result)
+  claim result.size == region.sites.size and every at, site in result { site == at }
+
   List.filled_by(region.sites.size, site => Size(site))
 }
 
@@ -100,8 +104,29 @@ pub fn Floor.quick(region: Region, depots: [Size], unavoidable: Floor) -> Floor 
 
   nothing = island.short_of_kits(region, depots)
   var not_within = copy unavoidable.not_within
+  prove not_within.is_floor(region, depots, :not_within) by {
+    prove every depot in depots {
+      every_site(region)[depot] == depot and every_site(region).has(depot)
+    }
+
+    prove every lost: Size? {
+      lacking(region, every_site(region), lost, :not_within)
+        <= lacking(region, depots, lost, :not_within)
+    } by {
+      ledger.more_depots_never_hurt(region, depots, every_site(region), lost, :not_within)
+    }
+  }
+
+  prove every lost: Size? {
+    lacking(region, depots, lost, :nothing) <= lacking(region, depots, lost, :not_within)
+  } by {
+    ledger.nothing_is_lost(region, ledger.full_depots(region, depots, lost), region.deliveries.size)
+  }
+
   not_within.usual = max(not_within.usual, nothing.usual)
   for depot in depots {
+    invariant not_within.is_floor(region, depots, :not_within)
+
     not_within.losses[depot] = max(not_within.losses[depot], nothing.losses[depot])
   }
 

@@ -21,7 +21,11 @@ pub spec fn Islands.are_for(self, villages: [Village], sites: Int, deliveries: [
     and @of_site.size == sites
     and (every island in @of_village { island < @people.size })
     and (every island in @of_site { island < @people.size })
-    and (every trip in deliveries { @of_village.get(trip.village) == @of_site.get(trip.site) })
+    and (every trip in deliveries {
+      if @of_village.get(trip.village) is some(to) and @of_site.get(trip.site) is some(from) {
+        to == from
+      }
+    })
     and @people == totals(populations(villages), @of_village, @people.size, villages.size)
 }
 
@@ -55,18 +59,37 @@ pub fn Islands.new(villages: [Village], sites: Size, deliveries: [Delivery]) -> 
 // Counts the people whose island has too few kits for them, without handing any out. If the times
 // come from roads, those are all of the people with nothing.
 pub fn short_of_kits(region: Region, depots: [Size]) -> Tally {
+  proved require region.are_different_sites(depots)
   claim result.losses.size == region.sites.size
   claim result.usual <= lacking(region, depots, none, :nothing)
   claim every site, people in result.losses { people <= lacking(region, depots, site, :nothing) }
 
   // The kits that each island lacks, which is negative if it has some to spare.
   var missing = region.islands.people.map(people => i128(people))
-  for depot in depots { missing[region.islands.of_site[depot]] -= region.room(depot) }
+  proof all_are_missing(region)
+  for at, depot in depots {
+    invariant are_missing(exact(missing), region, full_depots(region, depots[..at], none))
+
+    proof site_changes(
+      exact(missing),
+      region,
+      full_depots(region, depots[..at], none),
+      full_depots(region, depots[..at + 1], none),
+      depot,
+    )
+    missing[region.islands.of_site[depot]] -= region.room(depot)
+  }
 
   usual = missing.sum(kits => max(kits, 0))
+  prove usual == exact(missing).sum(count => max(count, 0))
+  proof missing_kits_are_missed(exact(missing), region, depots, none)
+
   var losses = List.filled(region.sites.size, 0)
   for depot in depots {
+    invariant every site, people in losses { people <= lacking(region, depots, site, :nothing) }
+
     before = missing[region.islands.of_site[depot]]
+    proof lost_kits_are_missed(exact(missing), region, depots, depot)
     losses[depot] = Int(usual - max(before, 0) + max(before + region.room(depot), 0))
   }
 

@@ -122,18 +122,20 @@ pub proof fn nothing_is_lost(region: Region, kits: [Int], count: Int) {
   if 0 < count <= region.deliveries.size { nothing_is_lost(region, kits, count - 1) }
 }
 
-// Why it's safe to stop once everyone has a kit, or no kits are left.
+// Why it's safe to stop once everyone who will get a kit has one.
 pub proof fn is_finished(region: Region, kits: [Int], count: Int, later: Int) {
   spec now = replay(region, kits, count)
+  spec end = replay(region, kits, later)
 
   require every held in kits { held >= 0 }
   require 0 <= count <= later <= region.deliveries.size
-  require now.needs.sum() == 0 or every held in now.left { held == 0 }
 
-  claim replay(region, kits, later) == now
+  claim end == now or end.needs.sum() < now.needs.sum()
 
-  nothing_is_lost(region, kits, count)
-  if later > count { is_finished(region, kits, count, later - 1) }
+  if later > count {
+    nothing_is_lost(region, kits, later - 1)
+    is_finished(region, kits, count, later - 1)
+  }
 }
 
 pub proof fn toll_ignores_order(region: Region, one: [Size], other: [Size], lack: Lack) {
@@ -152,6 +154,20 @@ pub proof fn a_loss_never_helps(region: Region, depots: [Size], lost: Size, lack
 
   fewer = full_depots(region, depots, lost)
   more_kits_never_hurt(region, fewer, full_depots(region, depots, none), region.deliveries.size)
+}
+
+pub proof fn more_depots_never_hurt(
+  region: Region,
+  fewer: [Size],
+  more: [Size],
+  lost: Size?,
+  lack: Lack,
+) {
+  require every site in fewer { more.has(site) }
+  claim lacking(region, more, lost, lack) <= lacking(region, fewer, lost, lack)
+
+  kits = full_depots(region, fewer, lost)
+  more_kits_never_hurt(region, kits, full_depots(region, more, lost), region.deliveries.size)
 }
 
 proof fn more_kits_never_hurt(region: Region, fewer: [Int], more: [Int], count: Int) {

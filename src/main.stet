@@ -139,6 +139,16 @@ fn run(options: Options) {
       }
   }
 
+  // Nor do more get nothing with no depot lost, unless that's the price of fewer at worst.
+  claim before report.compare(first, second, _) {
+    if options.stock {
+      ledger.lacking(first.region, second.depots, none, :nothing)
+          <= ledger.lacking(first.region, first.depots, none, :nothing)
+        or ledger.worst(first.region, second.depots, :nothing)
+          < ledger.worst(first.region, first.depots, :nothing)
+    }
+  }
+
   // The pallet is the option's, and only the report is given it. The search sees just the old plan.
   claim before report.compare(first, second, size) {
     size == options.pallet and last choice.new_plan(first) returned second

@@ -20,6 +20,7 @@ pub spec fn supply_rank(region: Region, depots: [Size]) -> SupplyRank {
 
   claim result.0.0 >= 0 and result.0.1 >= 0 and result.0.2 >= 0
   claim result.1.0 >= 0 and result.1.1 >= 0 and result.1.2 >= 0
+  claim if region.plans_stock { result.0 == ledger.toll(region, depots, :nothing) }
 
   if not region.plans_stock { return ((0, 0, 0), (0, 0, 0)) }
   (ledger.toll(region, depots, :nothing), ledger.toll(region, depots, :not_within))

@@ -28,6 +28,7 @@ pub spec fn Supply.is_for(self, region: Region, depots: [Size], lost: Size?) -> 
 }
 
 pub fn Supply.of(region: Region, depots: [Size], lost: Size?) -> Supply {
+  proved require region.are_different_sites(depots)
   claim result.is_for(region, depots, lost)
   claim result.nothing == ledger.lacking(region, depots, lost, :nothing)
   claim result.beyond + result.nothing == ledger.lacking(region, depots, lost, :not_within)
