@@ -357,6 +357,50 @@ test "warns of a village that's misspelled on just one of its roads" with scenar
   })
 }
 
+test "warns when ditto marks swallow a row, and reads the list as CSV does" with scenarios {
+  expected = """
+    600 people in 3 villages, a budget of 2.00 and a limit of 30 minutes
+
+                                      Old plan   New plan
+    Depots                                   2          2
+    Cost                                  2.00       2.00
+    People within the limit                300        300
+      whichever depot is lost              300        300
+    Person-minutes to the primary    18,000.00  18,000.00
+      average minutes                    30.00      30.00
+      people left out, with no road          0          0
+    Person-minutes to the backup     24,000.00  24,000.00
+      average minutes                    40.00      40.00
+      people left out, with no road          0          0
+
+    Sites
+    Site  Cost  Old plan  New plan
+    Anse  1.00  open      open
+    Baie  1.00  open      open
+
+    Assignments under the old plan
+    Village  People  Primary  Minutes  Backup  Minutes  Within the limit
+    Anse        100  Anse        0.00  Baie      10.00  both
+    Baie        200  Baie        0.00  Anse      10.00  both
+    Cap         300  Baie       60.00  Anse      70.00  neither
+
+    Assignments under the new plan
+    Village  People  Primary  Minutes  Backup  Minutes  Within the limit
+    Anse        100  Anse        0.00  Baie      10.00  both
+    Baie        200  Baie        0.00  Anse      10.00  both
+    Cap         300  Baie       60.00  Anse      70.00  neither
+
+    """
+  with_lists("Anse,100\nBaie,200\nCap,300\n", "", "Anse,Baie,10\nBaie,Cap,60\n", () => {
+    rows = "Anse,1,no,parish\nBaie,1,no,\"\nCap,1,yes,\"\n"
+    write_file("sites.csv", "name,cost,committed,owner\n{rows}")
+    expect run_command(usual) == CommandResult {
+      stdout: expected,
+      stderr: "depots: warning: sites.csv: quotation marks join lines 3 to 4 into one row\n",
+    }
+  })
+}
+
 test "refuses a village that's written without its capital on two roads" with scenarios {
   roads = "Anse,Harbour,10\nanse,Mill,12\nanse,Ridge,20\n"
   with_lists("Anse,100\n", "Harbour,1,no\nMill,1,no\nRidge,1,no\n", roads, () => {
