@@ -1,5 +1,6 @@
 // These tests run the real main on a simulated machine.
 import glue
+import random
 import server/scenarios { CommandResult, run_command, start_command, write_file }
 import ./old_module { Answer, OldModule }
 
@@ -398,6 +399,56 @@ test "warns when ditto marks swallow a row, and reads the list as CSV does" with
       stdout: expected,
       stderr: "depots: warning: sites.csv: quotation marks join lines 3 to 4 into one row\n",
     }
+  })
+}
+
+// Writes the rows with a column of notes on each side, and blank lines here and there. Returns the
+// warnings that are due, going by the lines that each row was written on.
+fn write_with_notes(file: Str, rows: [Text], edit rng: random.Rng) -> Text {
+  ending = if rng.below(2) == 0 { "\n" } else { "\r\n" }
+  var text = if rng.below(2) == 0 { "" } else { "\u{feff}" }, warnings = ""
+  for at, row in rows {
+    text.add(ending.repeat(min(at, 1) + rng.below(2)))
+    first = text.count("\n") + 1
+    text.add("\"left{drawn_note(edit rng)}\",{row},\"{drawn_note(edit rng)}\"")
+    last = text.count("\n") + 1
+    if last > first {
+      warnings.add("depots: warning: {file}: ")
+      warnings.add("quotation marks join lines {first} to {last} into one row\n")
+    }
+  }
+
+  write_file(file, text + ending.repeat(rng.below(3)))
+  warnings
+}
+
+fn drawn_note(edit rng: random.Rng) -> Text {
+  notes: List<Text> = ["", "a", "a,b", "\"\"", "\n", "\r\n", "a\n\nb\n", "\nCap,1,yes,\"\""]
+  notes[rng.below(notes.size)]
+}
+
+test "each row that spans lines gets one warning, in order and before any other" (seed: u32)
+    with scenarios {
+  var rng = random.new(seed)
+  files = "--roads roads.csv --sites sites+é.csv --villages villages.csv"
+  command = "{files} --budget 2 --limit 30{if rng.below(2) == 0 { "" } else { " --stock" }}"
+  with_coast_road(() => {
+    villages = write_with_notes("villages.csv", ["name,population", "Anse,3", "Isle,2"], edit rng)
+    rows: List<Text> = ["name,cost,committed,capacity", "\"West\n\",1,no,", "Anse,1,yes,5"]
+    sites = write_with_notes("sites+é.csv", rows, edit rng)
+    roads = write_with_notes("roads.csv", ["from,to,minutes", "West,Anse,5"], edit rng)
+    outcome = run_command(command)
+    expect outcome.exit_code == 0 and outcome.stdout.starts_with("5 people in 2 villages")
+    expect outcome.stderr == "{villages}{sites}{roads}depots: warning: no road leads to Isle\n"
+  })
+}
+
+test "refused input gets only its error, though a row spans lines" with scenarios {
+  with_lists("\"Anse\n\",1\n", "Anse,3,yes\n", "", () => {
+    expect run_command(usual) == refused("the committed sites cost 3.00, but the budget is 2.00")
+
+    write_file("roads.csv", "from,to,minutes\n\"Anse\n\",Baie,1\nBaie,Cap,-1\n")
+    expect run_command(usual) == refused("roads.csv: minutes: can't be negative, on line 4")
   })
 }
 
