@@ -29,6 +29,7 @@
     no more people with nothing than the old plan does at worst.
 15. The size of a pallet never changes which sites are chosen, or who is supplied.
 16. Rounding never lowers a depot's stock, and always adds less than one pallet to it.
+17. No report comes from lines that were joined into one row without a warning.
 
 ## Other rules
 - Backups come first, after supply if there's `--stock`. The new plan may give a large village a backup

@@ -56,6 +56,15 @@ junction that leads nowhere. Two names that differ only in capitals, such as "An
 repeated on roads to two places still becomes a junction,** with no warning of it, and the village or
 site loses those roads.
 
+**A row that spans lines gets a warning,** in any of the lists, and even if it's the header:
+
+    depots: warning: sites.csv: quotation marks join lines 3 to 4 into one row
+
+In CSV, a cell that begins with `"` runs on to the closing `"`, even on a later line. If that's one long
+note, all is well. But if you used `"` as a ditto mark, the rows after the first, up to the last line
+named, were read as part of that cell. They're then missing from both plans, even a committed site.
+Write the words out, and run it again. These warnings come before any others.
+
 Costs and minutes have up to two decimal places, and no mark between thousands. Any number with more
 than two digits after its point is refused, even 4.000, while 4, 4.0 and 4.00 are all four.
 
@@ -270,6 +279,7 @@ If one of these checks fails, no plan is printed.
 |-|-|-|
 | Reading the files, and refusing bad ones, and numbers such as 4.000 | Hand-made cases | src/survey.tests, src/main.tests |
 | That names which look the same are one place, that a slip on one road gets a warning, and that one in capitals is refused | On 150 drawn regions | src/name.tests, src/survey.tests, test/spellings.py |
+| That each row that spans lines gets one warning, with the right lines | Drawn notes and blank lines in all three lists | src/main.tests |
 | The exit codes, as when Python raises an exception or is killed | Hand-made cases | src/main.tests, test/run.sh, test/killed_python.py |
 | That Python's times are the quickest routes, and that it adds the site that helps most | Against a plain model, on 5,000 drawn networks with junctions, islands, repeated roads and roads of no minutes | test/legacy.py |
 | That good input gets a report, and the report's text, totals and warnings | Every cell against that model, on 300 such regions with fractional costs and times, each also with 21 uncommitted sites, and one of 2,500 villages | test/drawn_regions.py, test/large_region.py |

@@ -40,14 +40,24 @@ table Cause   | exit_code: u8 {
 
 type Failure { cause: Cause, message: Text }
 
-fn read_list<T: Owned>(file: cli.File, parse: fn(Str) -> List<T> fails survey.Invalid) -> List<T> {
+fn read_list<T: Owned>(
+  file: cli.File,
+  parse: fn(Str) -> List<T> fails survey.Invalid,
+  edit warnings: List<Text>,
+) -> List<T> {
   text = io.read_text(file.path()) catch e {
     fail Failure { cause: :bad_input, message: e.unquoted() }
   }
 
-  parse(text) catch e {
+  (rows, joined) = (parse(text), survey.joined_rows(text)) catch e {
     fail Failure { cause: :bad_input, message: "{file}: {e.message}" }
   }
+
+  for span in joined {
+    warnings.push("{file}: quotation marks join lines {span.first} to {span.last} into one row")
+  }
+
+  rows
 }
 
 // Whether each list is what its reader made of the file that its option names, and the budget and
@@ -74,17 +84,18 @@ spec fn was_read(input: Survey, options: Options) -> Bool {
     })
 }
 
-fn read_survey(options: Options) -> Survey {
+// The warnings are kept for later, since input that's refused gets only its error.
+fn read_survey(options: Options, edit warnings: List<Text>) -> Survey {
   claim if succeeds { was_read(result, options) }
 
-  villages = read_list(options.villages, survey.read_villages)
+  villages = read_list(options.villages, survey.read_villages, edit warnings)
   sites = if options.stock {
-    read_list(options.sites, survey.read_sites_with_capacity)
+    read_list(options.sites, survey.read_sites_with_capacity, edit warnings)
   } else {
-    read_list(options.sites, survey.read_sites)
+    read_list(options.sites, survey.read_sites, edit warnings)
   }
 
-  roads = read_list(options.roads, survey.read_roads)
+  roads = read_list(options.roads, survey.read_roads, edit warnings)
   budget = Money.units(options.budget.value.units)
   limit = Minutes.units(options.limit.value.units)
   Survey.new(villages, sites, roads, budget, limit, options.stock) catch e {
@@ -96,12 +107,12 @@ fn run(options: Options) {
   // Python is asked once, about the lists that were read.
   claim OldModule.plan.calls.size <= 1
   claim before OldModule.plan(question) {
-    last read_survey(options) returned lists and baseline.asks_about(question, lists)
+    last read_survey(options, _) returned lists and baseline.asks_about(question, lists)
   }
 
   // The report is about those lists. Its times are Python's, and so is the plan that it calls old.
   claim before report.compare(first, _, _) {
-    last read_survey(options) returned lists and baseline.has_lists(first.region, lists)
+    last read_survey(options, _) returned lists and baseline.has_lists(first.region, lists)
   }
 
   claim before report.compare(first, _, _) {
@@ -154,7 +165,10 @@ fn run(options: Options) {
     size == options.pallet and last choice.new_plan(first) returned second
   }
 
-  input = read_survey(options)
+  var warnings = List<Text>()
+  input = read_survey(options, edit warnings)
+  for warning in warnings { Log.line("depots: warning: {system.unquoted_line(warning)}") }
+
   for junction in input.dead_ends() {
     Log.line("depots: warning: a road ends at {junction}, which isn't a village or a site")
   }

@@ -193,6 +193,27 @@ fn read_rows<T: csv.Csv + Owned>(text: Str, number_columns: [Str]) -> List<T> {
   rows
 }
 
+// The first and last lines of a row.
+pub data Span { first: Int, last: Int }
+
+// The rows that span lines, even the header. Each may hold a long note, or else rows that were
+// swallowed between two ditto marks.
+pub fn joined_rows(text: Str) -> List<Span> {
+  var reader = csv.reader(text, ','), spans = List<Span>()
+  {
+    while reader.next() {
+      breaks = reader.row.sum(cell => cell.count("\n"))
+      if breaks > 0 {
+        spans.push(Span { first: reader.line, last: reader.line + breaks })
+      }
+    }
+  } catch e {
+    fail Invalid { message: "{e}" }
+  }
+
+  spans
+}
+
 fn check_names(names: [Name]) {
   if names.is_empty() {
     fail Invalid { message: "there are no rows below the header" }
