@@ -145,7 +145,24 @@ ignore capacity.
 
 The plan is still the best of all with at most 20 uncommitted sites. With more, every move is judged
 by the longer order, but to replace one depot with two, the first of them is picked by travel time
-alone. How close that search comes to the best supply hasn't been measured.
+alone.
+
+**A 21st uncommitted site can leave many more people with nothing,** even if it's too dear to open,
+because every plan is then no longer tried. test/supply_quality.py adds such a site to 40 drawn
+districts of 60 villages and 20 sites, with money for about six. Capacities run from zero to twice the
+average. A miss is how many more people then get nothing at worst, as a share of the district.
+
+| Costs | Six average sites hold kits for | Districts with a miss | Average miss, of all 40 | Worst miss |
+|-|-:|-:|-:|-:|
+| Equal | 60% of the people | 18 of 40 | 2.1% | 11.5% |
+| Equal | 100% | 8 of 40 | 2.9% | 31.0% |
+| Equal | 120% | 6 of 40 | 1.4% | 20.5% |
+| From 2 to 6 | 60% | 21 of 40 | 3.9% | 39.1% |
+| From 2 to 6 | 100% | 7 of 40 | 2.1% | 54.0% |
+| From 2 to 6 | 120% | 4 of 40 | 1.2% | 35.3% |
+
+These aren't a bound either. So leave out any site that you can't afford, and if you still get the
+warning, compare the report with one for the 20 likeliest sites.
 
 **The report** ends with three more tables. These are from example/report-with-stock.txt.
 
@@ -284,7 +301,7 @@ If one of these checks fails, no plan is printed.
 | That Python's times are the quickest routes, and that it adds the site that helps most | Against a plain model, on 5,000 drawn networks with junctions, islands, repeated roads and roads of no minutes | test/legacy.py |
 | That good input gets a report, and the report's text, totals and warnings | Every cell against that model, on 300 such regions with fractional costs and times, each also with 21 uncommitted sites, and one of 2,500 villages | test/drawn_regions.py, test/large_region.py |
 | With more than 20 uncommitted sites, which move the search makes, and that it replaces one depot with two when it should | Against a search that builds every plan that it considers | src/search.tests |
-| How close the new plan then comes to the best | The table above | test/search_quality.py |
+| How close the new plan then comes to the best | The two tables of misses above | test/search_quality.py, test/supply_quality.py |
 | That 200 villages and 20 uncommitted sites take under 10 seconds without `--stock` | With money for half of the sites, and for all | test/largest_district.py |
 | That the three tables for `--stock` show the proved figures, and their "When lost" and "Kits to stock" | Every cell against the model, on the same regions with drawn capacities | test/drawn_regions.py, test/large_region.py |
 | Reading the size of a pallet, and refusing a bad one or one without `--stock` | Hand-made cases | src/pallet.tests, src/main.tests |

@@ -2,6 +2,7 @@
 
 Costs and times are in hundredths. Sites and villages go by their positions in the lists.
 """
+import math
 from collections import namedtuple
 from itertools import combinations
 
@@ -48,6 +49,28 @@ def draw_region(rng):
         roads=[(start, end, amount(time_step, 5)) for start, end in ends],
         budget=sum(costs[site] for site in committed) + amount(cost_step, 8),
         limit=amount(time_step, 7),
+    )
+
+
+def draw_district(rng, sites, draw_cost):
+    """60 villages in a square 100 minutes wide, each with roads to its four nearest. Some of them
+    have a site, and there's money for about six.
+    """
+    spots = {f"v{at}": (rng.uniform(0, 100), rng.uniform(0, 100)) for at in range(60)}
+    roads = []
+    for name, spot in spots.items():
+        distances = sorted((math.dist(spot, there), other) for other, there in spots.items())
+        roads += [(name, other, round(100 * distance)) for distance, other in distances[1:5]]
+
+    return Region(
+        villages=list(spots),
+        people=[rng.randint(50, 2000) for _ in spots],
+        sites=rng.sample(list(spots), sites),
+        costs=[100 * draw_cost(rng) for _ in range(sites)],
+        committed=[],
+        roads=roads,
+        budget=100 * 24,
+        limit=100 * 40,
     )
 
 

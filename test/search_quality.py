@@ -4,38 +4,16 @@
 It prints the figures that README.md gives, and fails if they get worse. To see them, build the
 program, and run this in an empty folder with the program's path in PROGRAM.
 """
-import math
 import random
 import sys
 
 sys.dont_write_bytecode = True
 
 import model
+from model import draw_district
 from report_check import check_report, run_program
 
 DISTRICTS = 80
-
-
-def draw_district(rng, sites, draw_cost):
-    """60 villages in a square 100 minutes wide, each with roads to its four nearest. Some of them
-    have a site, and there's money for about six.
-    """
-    spots = {f"v{at}": (rng.uniform(0, 100), rng.uniform(0, 100)) for at in range(60)}
-    roads = []
-    for name, spot in spots.items():
-        distances = sorted((math.dist(spot, there), other) for other, there in spots.items())
-        roads += [(name, other, round(100 * distance)) for distance, other in distances[1:5]]
-
-    return model.Region(
-        villages=list(spots),
-        people=[rng.randint(50, 2000) for _ in spots],
-        sites=rng.sample(list(spots), sites),
-        costs=[100 * draw_cost(rng) for _ in range(sites)],
-        committed=[],
-        roads=roads,
-        budget=100 * 24,
-        limit=100 * 40,
-    )
 
 
 def most_people_with_a_backup(region, times, old):
