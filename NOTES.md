@@ -1,12 +1,7 @@
 # Notes
 
 ## Open questions about the spec
-- **What should `--pallet` do when whole pallets don't fit in a depot?** The ticket rounds every stock
-  up, but rule 12 says that no stock exceeds its capacity, and the ticket doesn't lift it. So for now
-  the rounding stops at the capacity. A depot that needs 2,550 kits and holds 2,600 gets a stock of
-  2,600, and 6 pallets of 500, since 5 wouldn't be enough. The other 400 kits are in no depot's stock,
-  so "Kits to stock" is then less than the order. Should the report show those kits, or may a depot
-  go over its capacity?
+None.
 
 ## Rules that must always hold
 1. The chosen sites never cost more than the budget.
@@ -30,6 +25,7 @@
 15. The size of a pallet never changes which sites are chosen, or who is supplied.
 16. Rounding never lowers a depot's stock, and always adds less than one pallet to it.
 17. No report comes from lines that were joined into one row without a warning.
+18. Rounding stops at a depot's capacity, and the part pallet counts as one to order.
 
 ## Other rules
 - Backups come first, after supply if there's `--stock`. The new plan may give a large village a backup
@@ -50,9 +46,10 @@
 - Losing a depot closes no road. Without `--stock`, a depot can serve any number of people.
 - Money is left unspent if no site would help. A depot that isn't committed is closed if that
   saves money and leaves nobody worse off.
-- Names that look the same are the same place. Spaces of any kind around a name are dropped, a run of
-  them inside it is one space, an accent may be typed apart from its letter, and invisible marks for
-  line breaks and direction are ignored. Accents and punctuation still count.
+- Spaces of any kind around a name are dropped, a run of them inside it is one space, an accent may be
+  typed apart from its letter, and invisible marks for line breaks and direction are ignored. Accents,
+  punctuation, joiners and different letters that look alike still tell two names apart.
+- Of two rows for one road, the quicker counts.
 - Capitals go by Unicode's rules for all languages. So "Straße" is refused beside "STRASSE", and also
   beside "Strasse", while the Turkish İ and ı aren't paired with i and I.
 - A village or a site that no road names gets a warning, and is still planned for.
