@@ -72,12 +72,7 @@ pub fn Floor.exact(region: Region, depots: [Size]) -> Floor {
 
   var floor = Floor.zero(region)
   floor.work_out(region, depots, lost: none)
-  for at, depot in depots {
-    invariant floor.is_for(region, depots) and floor.is_exact(region, depots, none)
-    invariant every done in depots[..at] { floor.is_exact(region, depots, done) }
-
-    floor.work_out(region, depots, lost: depot)
-  }
+  for depot in depots { floor.work_out(region, depots, lost: depot) }
 
   floor
 }
@@ -104,7 +99,22 @@ pub fn Floor.quick(region: Region, depots: [Size], unavoidable: Floor) -> Floor 
 
   nothing = island.short_of_kits(region, depots)
   var not_within = copy unavoidable.not_within
-  prove not_within.is_floor(region, depots, :not_within) by {
+  proof both_are_floors(region, depots, unavoidable)
+  not_within.usual = max(not_within.usual, nothing.usual)
+  for depot in depots {
+    not_within.losses[depot] = max(not_within.losses[depot], nothing.losses[depot])
+  }
+
+  Floor { nothing, not_within }
+}
+
+// Why either count is a floor under the people who aren't supplied within the limit.
+proof fn both_are_floors(region: Region, depots: [Size], unavoidable: Floor) {
+  require region.plans_stock,
+    unavoidable.is_for_any_plan(region),
+    region.are_different_sites(depots)
+
+  claim unavoidable.not_within.is_floor(region, depots, :not_within) by {
     prove every depot in depots {
       every_site(region)[depot] == depot and every_site(region).has(depot)
     }
@@ -117,18 +127,9 @@ pub fn Floor.quick(region: Region, depots: [Size], unavoidable: Floor) -> Floor 
     }
   }
 
-  prove every lost: Size? {
+  claim every lost: Size? {
     lacking(region, depots, lost, :nothing) <= lacking(region, depots, lost, :not_within)
   } by {
     ledger.nothing_is_lost(region, ledger.full_depots(region, depots, lost), region.deliveries.size)
   }
-
-  not_within.usual = max(not_within.usual, nothing.usual)
-  for depot in depots {
-    invariant not_within.is_floor(region, depots, :not_within)
-
-    not_within.losses[depot] = max(not_within.losses[depot], nothing.losses[depot])
-  }
-
-  Floor { nothing, not_within }
 }

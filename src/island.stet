@@ -47,11 +47,7 @@ pub fn Islands.new(villages: [Village], sites: Size, deliveries: [Delivery]) -> 
   }
 
   var people = List.filled(sites + 1, 0)
-  for at, village in villages {
-    invariant people == totals(populations(villages), of_village, sites + 1, at)
-
-    people[of_village[at]] += village.population
-  }
+  for at, village in villages { people[of_village[at]] += village.population }
 
   Islands { of_village, of_site, people }
 }
@@ -81,13 +77,10 @@ pub fn short_of_kits(region: Region, depots: [Size]) -> Tally {
   }
 
   usual = missing.sum(kits => max(kits, 0))
-  prove usual == exact(missing).sum(count => max(count, 0))
   proof missing_kits_are_missed(exact(missing), region, depots, none)
 
   var losses = List.filled(region.sites.size, 0)
   for depot in depots {
-    invariant every site, people in losses { people <= lacking(region, depots, site, :nothing) }
-
     before = missing[region.islands.of_site[depot]]
     proof lost_kits_are_missed(exact(missing), region, depots, depot)
     losses[depot] = Int(usual - max(before, 0) + max(before + region.room(depot), 0))

@@ -186,7 +186,6 @@ proof fn more_kits_never_hurt(region: Region, fewer: [Int], more: [Int], count: 
     nothing_is_lost(region, fewer, count)
     nothing_is_lost(region, more, count)
     quick_trips_come_first(region, fewer, count)
-    quick_trips_come_first(region, more, count)
   }
 }
 

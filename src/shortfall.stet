@@ -70,7 +70,6 @@ pub fn Shortfall.if_it_beats(
 
   situations = blame.likeliest_first(plan.depots)
   for at, lost in situations {
-    invariant floor.is_for(region, plan.depots)
     invariant every tried in situations[..at] { floor.is_exact(region, plan.depots, tried) }
     invariant least.beats(bar, wins_tie)
     invariant if at == situations.size { least.counts() == shortfall_of(plan) }
@@ -111,9 +110,7 @@ fn Toll.of(tally: Tally, depots: [Size]) -> Toll {
   claim result.sums_up(tally, depots)
 
   var toll = Toll { worst: tally.usual, usual: tally.usual }
-  for at, depot in depots {
-    invariant toll.sums_up(tally, depots[..at])
-
+  for depot in depots {
     people = max(tally.losses[depot], tally.usual)
     toll.worst = max(toll.worst, people)
     toll.extra += people - tally.usual

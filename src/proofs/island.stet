@@ -82,13 +82,6 @@ spec fn exact(counts: [i128]) -> [Int] { counts.map(count => Int(count)) }
 
 proof fn all_are_missing(region: Region) {
   claim are_missing(region.islands.people, region, full_depots(region, [], none))
-
-  totals_add_up(
-    full_depots(region, [], none),
-    region.islands.of_site,
-    region.islands.people.size,
-    region.sites.size,
-  )
 }
 
 // What's missing on each island once one site's kits have changed.
@@ -104,8 +97,6 @@ proof fn site_changes(missing: [Int], region: Region, before: [Int], after: [Int
       region,
       after,
     )
-
-  prove after == before.with_item_at(site, after[site])
 
   one_total_changes(before, region.islands.of_site, missing.size, before.size, site, after[site])
 }
@@ -127,7 +118,6 @@ proof fn no_kit_leaves(region: Region, kits: [Int], count: Int) {
     trip = region.deliveries[count - 1]
     islands = region.islands
     if trip.village < before.needs.size and trip.site < kits.size {
-      prove islands.of_village[trip.village] == islands.of_site[trip.site]
       one_total_changes(
         before.needs,
         islands.of_village,

@@ -23,8 +23,4 @@ proof fn toll_is_no_higher(region: Region, depots: [Size], lack: Lack, tally: Ta
   } by {
     ledger.a_loss_never_helps(region, depots, depot, lack)
   }
-
-  prove if tally.usual == lacking(region, depots, none, lack) {
-    toll.extra <= ledger.extra(region, depots, lack)
-  }
 }
