@@ -1,5 +1,6 @@
 #!/usr/bin/env python3
 """Tests that how a name is written can't quietly change the map, on drawn regions."""
+import csv
 import random
 import subprocess
 import sys
@@ -41,14 +42,30 @@ def respelled(rng, name):
     return text[:at] + rng.choice(["", rng.choice(INVISIBLE)]) + text[at:]
 
 
+def joined_row_warnings():
+    """The warnings that are due for the lists that were last written, going by Python's reader."""
+    for name in ("villages.csv", "sites.csv", "roads.csv"):
+        with open(name, encoding="utf-8", newline="") as file:
+            reader = csv.reader(file)
+            ends = [reader.line_num for _ in reader]
+        for before, last in zip([0] + ends, ends):
+            if last > before + 1:
+                lines = f"lines {before + 1} to {last}"
+                yield f"depots: warning: {name}: quotation marks join {lines} into one row\n"
+
+
 def check_lookalikes(rng, region):
-    """Each mention of a name is written another way that looks the same. Nothing may change."""
+    """Each mention of a name is written another way that looks the same. Nothing may change, except
+    that a row with a line break in a name gets its warning.
+    """
     pasted = region._replace(
         villages=[respelled(rng, name) for name in region.villages],
         sites=[respelled(rng, name) for name in region.sites],
         roads=[(respelled(rng, a), respelled(rng, b), time) for a, b, time in region.roads],
     )
-    assert run_program(pasted) == run_program(region), ascii(pasted)
+    report, warnings = run_program(region)
+    outcome = run_program(pasted)
+    assert outcome == (report, "".join(joined_row_warnings()) + warnings), ascii(pasted)
 
 
 def check_slip(rng, region):
