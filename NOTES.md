@@ -54,6 +54,7 @@ None.
   beside "Strasse", while the Turkish İ and ı aren't paired with i and I.
 - A village or a site that no road names gets a warning, and is still planned for.
 - A junction that doesn't join two other places gets a warning, since it may be a misspelled name.
+- A line ends in LF or CR LF, for warnings as for errors. A lone CR inside quotation marks ends none.
 - Column names may be in any case and order, and other columns are ignored.
 - These are refused: a missing column, two columns with the same name, a list with no villages or no
   sites, a name that's blank or listed twice, a negative number, commitments that cost more than the

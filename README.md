@@ -191,21 +191,24 @@ hands out in any situation. When lost is the first-listed depot whose loss calls
 if Stock equals Usual. "Kits to stock" adds up a plan's stock. Kits cost nothing from the budget.
 
 **How long it takes.** These are the slowest times seen on drawn regions. Capacities and the limit can
-change them several times over.
+change them several times over, but an island makes little difference, with a site on it or without.
+For 200 villages they leave out Python's time, which grows with the number of roads.
 
 | Villages | Uncommitted sites | Committed sites | Money for | Time |
 |-:|-:|-:|-|-:|
-| 200 | 20 | up to 10 | 6 more | 1 second |
-| 200 | 20 | 300 | 6 more | 3 seconds |
-| 200 | 20 | up to 10 | 10 more | 11 seconds |
-| 200 | 20 | up to 10 | all | 14 seconds |
+| 200 | 20 | up to 10 | 6 more | under 1 second |
+| 200 | 20 | up to 300 | 6 more | 5 seconds |
+| 200 | 20 | up to 10 | 10 more | 2 seconds |
+| 200 | 20 | up to 10 | all | 4 seconds |
 | 200 | 40 | up to 10 | 6, 10 or 20 more | under 1 second |
 | 2,500 | 20 | 0 | 6 | 2 seconds |
-| 2,500 | 20 | 0 | all | 40 seconds |
-| 2,500 | 248 | 2 | about 15 | 9 seconds |
-| 4,900 | 488 | 2 | about 30 | 100 seconds, and 160 MB |
+| 2,500 | 20 | 0 | all | 30 seconds |
+| 2,500 | 248 | 2 | about 15 | 11 seconds |
+| 2,500 | 250 | 0 | 40 | 6 seconds with no capacities, and 30 if kits are short |
+| 4,900 | 488 | 2 | about 30 | 95 seconds with no capacities, and 14 minutes if they're tight, in 160 MB |
 
-`test/stock_speed.py 10` times 200 villages with money for ten. Run it as search_quality.py is above.
+test/island_speed.py times 2,500 villages with money for 40, with and without an island.
+`test/stock_speed.py 10` times 200 villages with money for ten. Run them as search_quality.py is above.
 
 ## Ordering by the pallet
 With `--stock --pallet 500`, each depot's stock is rounded up to whole pallets of 500 kits. Zero, or a
@@ -253,7 +256,7 @@ that the depot has kits for those people.
 - With any number of sites, the new plan is never worse than the old one, by the whole order of
   priorities above, which with `--stock` begins with supply.
 - With `--stock`, the new plan's worst situation leaves no more people with nothing than the old
-  plan's worst does.
+  plan's worst does. If those are equal, it also leaves no more with nothing when no depot is lost.
 - The search ends, and then no single opening, closing or exchange that keeps the rules would give a
   better plan.
 - With at most 20 uncommitted sites, no plan that keeps the rules is better than the new one, and a
@@ -296,7 +299,7 @@ If one of these checks fails, no plan is printed.
 |-|-|-|
 | Reading the files, and refusing bad ones, and numbers such as 4.000 | Hand-made cases | src/survey.tests, src/main.tests |
 | That names which look the same are one place, that a slip on one road gets a warning, and that one in capitals is refused | On 150 drawn regions | src/name.tests, src/survey.tests, test/spellings.py |
-| That each row that spans lines gets one warning, with the right lines | Drawn notes and blank lines in all three lists | src/main.tests |
+| That each row that spans lines gets one warning, with the right lines | Drawn notes and blank lines in all three lists, and drawn names against Python's reader | src/main.tests, test/spellings.py |
 | The exit codes, as when Python raises an exception or is killed | Hand-made cases | src/main.tests, test/run.sh, test/killed_python.py |
 | That Python's times are the quickest routes, and that it adds the site that helps most | Against a plain model, on 5,000 drawn networks with junctions, islands, repeated roads and roads of no minutes | test/legacy.py |
 | That good input gets a report, and the report's text, totals and warnings | Every cell against that model, on 300 such regions with fractional costs and times, each also with 21 uncommitted sites, and one of 2,500 villages | test/drawn_regions.py, test/large_region.py |
@@ -306,4 +309,6 @@ If one of these checks fails, no plan is printed.
 | That the three tables for `--stock` show the proved figures, and their "When lost" and "Kits to stock" | Every cell against the model, on the same regions with drawn capacities | test/drawn_regions.py, test/large_region.py |
 | Reading the size of a pallet, and refusing a bad one or one without `--stock` | Hand-made cases | src/pallet.tests, src/main.tests |
 | That with `--pallet` the report shows the proved stocks and pallets and their totals, and that the rest of it doesn't change | Every cell against the model, and against the report without the option, on 300 drawn regions and with figures past 64 bits. Against the model on 2,500 villages | test/pallets.py, test/large_region.py |
-| That with `--stock`, 200 villages and 20 or 40 uncommitted sites take under 10 seconds | With money for six, and too few kits, about enough or plenty | test/stock_speed.py |
+| That with `--stock`, 200 villages and 20 or 40 uncommitted sites take under 10 seconds | With money for six, and too few kits, about enough or plenty, with and without islands | test/stock_speed.py |
+| That with `--stock`, an island or a remote village at most doubles the time | On grids of 2,500 and 1,296 villages | test/island_speed.py |
+| That with `--stock`, money is never left for a site that would supply more people in any situation | On drawn regions with a large island | src/choice.tests |
