@@ -51,7 +51,9 @@ The report begins like this, and all of it is in example/report.txt.
 
 A site with a village's name is in that village. Any other name on a road is a junction. Read the
 warnings, which point to names that may be misspelled: a village or a site that's on no road, and a
-junction that leads nowhere. Two names that differ only in capitals, such as "Anse" and "anse" or
+junction that doesn't join two other places. Such a village or site is still planned for.
+
+Two names that differ only in capitals, such as "Anse" and "anse" or
 "Étang" and "étang", are refused, wherever they are in the three lists. **Any other misspelling that's
 repeated on roads to two places still becomes a junction,** with no warning of it, and the village or
 site loses those roads.
@@ -76,6 +78,14 @@ This is the order without `--stock`, which puts six more priorities ahead of it.
 The best plan has the most people within the limit whichever depot is lost. Ties go to the most
 people within the limit, the most with any road to a depot and the least population-weighted time to
 it, then those last two for the backup, and then the lowest cost.
+
+That order has some effects that you might not expect.
+- The new plan may give a large village a backup before it brings a smaller one, which the old plan
+  also left out, within the limit. It may also have a longer average trip.
+- A village with no people keeps the coverage, or the road to a depot, that the old plan gave it, but
+  wins no more.
+- Money is left unspent if no site would help. A depot that isn't committed is closed if that saves
+  money and leaves nobody worse off.
 
 **With at most 20 uncommitted sites, the new plan is the best of all that keep the rules** (they're
 listed under "What's proved"). If several tie on everything, cost included, it's the old plan if
@@ -121,7 +131,7 @@ sites take about two minutes and 650 MB, and more than half of that time is Pyth
 ## Planning the stock
 With `--stock`, the list of sites needs a column `capacity`: the most kits that the site can hold, one
 for each person. Write it as you would a population, or leave it blank for no limit. Zero is allowed.
-Without the option, the column is ignored.
+Without the option, the column is ignored, and a depot can serve any number of people.
 
 **Who is supplied.** A plan faces these situations: no depot is lost, or any one of its depots is,
 committed or not. Each starts afresh, and goes through every trip between a village and a remaining
@@ -139,9 +149,12 @@ still allows, whichever is fewer. So a village may draw on several depots.
 5. People not supplied within the limit, with no depot lost.
 6. The extra people not supplied within the limit, added up as in 3.
 
+The worst situation comes first. So with no depot lost the new plan may leave more people with nothing
+than the old one, but only if it leaves fewer at worst.
+
 Every rule for the sites still binds, so the figure for "whichever depot is lost" is at least the old
 plan's, even where that costs supply. That figure, coverage, primaries, backups and the old plan all
-ignore capacity.
+ignore capacity, even a capacity of zero.
 
 The plan is still the best of all with at most 20 uncommitted sites. With more, every move is judged
 by the longer order, but to replace one depot with two, the first of them is picked by travel time
