@@ -310,17 +310,17 @@ If one of these checks fails, no plan is printed.
 ## What's only tested
 | What | How | Where |
 |-|-|-|
-| Reading the files, and refusing bad ones, and numbers such as 4.000 | Hand-made cases | src/survey.tests, src/main.tests |
+| Reading the files, and refusing bad ones, and numbers such as 4.000 | Hand-made cases | src/survey.tests, src/command/input.tests |
 | That names which look the same are one place, that a slip on one road gets a warning, and that one in capitals is refused | On 150 drawn regions | src/name.tests, src/survey.tests, test/spellings.py |
-| That each row that spans lines gets one warning, with the right lines | Drawn notes and blank lines in all three lists, and drawn names against Python's reader | src/main.tests, test/spellings.py |
-| The exit codes, as when Python raises an exception or is killed | Hand-made cases | src/main.tests, test/run.sh, test/killed_python.py |
+| That each row that spans lines gets one warning, with the right lines | Drawn notes and blank lines in all three lists, and drawn names against Python's reader | src/command/warnings.tests, test/spellings.py |
+| The exit codes, as when Python raises an exception or is killed | Hand-made cases | src/command/failures.tests, test/run.sh, test/killed_python.py |
 | That Python's times are the quickest routes, and that it adds the site that helps most | Against a plain model, on 5,000 drawn networks with junctions, islands, repeated roads and roads of no minutes | test/legacy.py |
 | That good input gets a report, and the report's text, totals and warnings | Every cell against that model, on 300 such regions with fractional costs and times, each also with 21 uncommitted sites, and one of 2,500 villages | test/drawn_regions.py, test/large_region.py |
 | With more than 20 uncommitted sites, which move the search makes, and that it replaces one depot with two when it should | Against a search that builds every plan that it considers | src/search.tests |
 | How close the new plan then comes to the best | The two tables of misses above | test/search_quality.py, test/supply_quality.py |
 | That 200 villages and 20 uncommitted sites take under 10 seconds without `--stock` | With money for half of the sites, and for all | test/largest_district.py |
 | That the three tables for `--stock` show the proved figures, and their "When lost" and "Kits to stock" | Every cell against the model, on the same regions with drawn capacities | test/drawn_regions.py, test/large_region.py |
-| Reading the size of a pallet, and refusing a bad one or one without `--stock` | Hand-made cases | src/pallet.tests, src/main.tests |
+| Reading the size of a pallet, and refusing a bad one or one without `--stock` | Hand-made cases | src/pallet.tests, src/command/pallets.tests |
 | That with `--pallet` the report shows the proved stocks and pallets and their totals, and that the rest of it doesn't change | Every cell against the model, and against the report without the option, on 300 drawn regions and with figures past 64 bits. Against the model on 2,500 villages | test/pallets.py, test/large_region.py |
 | That with `--stock`, 200 villages and 20 or 40 uncommitted sites take under 10 seconds | With money for six, and too few kits, about enough or plenty, with and without islands | test/stock_speed.py |
 | That with `--stock`, an island or a remote village at most doubles the time | On grids of 2,500 and 1,296 villages | test/island_speed.py |
