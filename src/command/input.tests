@@ -1,6 +1,8 @@
 // How the command reads its input, and what it refuses.
 import server/scenarios { CommandResult, run_command, write_file }
-import /src/main { lists, refused, usual, with_coast_road, with_lists }
+import /src/main {
+  lists, refused, usual, with_coast_road, with_files, with_lists, with_stock_lists,
+}
 
 const number_places: List<Text> = ["population", "cost", "minutes", "--budget", "--limit"]
 
@@ -80,5 +82,59 @@ test "a road still leads to a village whose name has a no-break space after it" 
     roads = "from,to,minutes\nWest,Anse,5\nAnse\u{a0},Middle,20\nMiddle,Baie,20\nBaie,East,5\n"
     write_file("roads.csv", roads)
     expect run_command(usual) == expected
+  })
+}
+
+test "reads the lists as a spreadsheet saves them, to the last hundredth" with scenarios {
+  expected = """
+    150 people in 2 villages, a budget of 2.50 and a limit of 12.5 minutes
+
+                                     Old plan  New plan
+    Depots                                  1         2
+    Cost                                 1.25      2.50
+    People within the limit               150       150
+      whichever depot is lost               0       120
+    Person-minutes to the primary    1,237.80  1,237.80
+      average minutes                    8.25      8.25
+      people left out, with no road         0         0
+    Person-minutes to the backup         0.00  1,875.30
+      average minutes                       -     12.50
+      people left out, with no road       150         0
+
+    Sites
+    Site  Cost  Old plan   New plan
+    Port  1.25  committed  committed
+    Mill  1.25  -          open
+
+    Assignments under the old plan
+    Village    People  Primary  Minutes  Backup  Minutes  Within the limit
+    Étang Sec     120  Port        7.25  -             -  primary only
+    Bel, Air       30  Port       12.26  -             -  primary only
+
+    Assignments under the new plan
+    Village    People  Primary  Minutes  Backup  Minutes  Within the limit
+    Étang Sec     120  Port        7.25  Mill      12.50  both
+    Bel, Air       30  Port       12.26  Mill      12.51  primary only
+
+    """
+  villages = "\u{feff}Population, Name ,notes\r\n120, Étang\u{a0} Sec ,x\r\n30,\"Bel, Air\",\r\n"
+  sites = "COMMITTED,Cost,name\r\nyes,1.25,Port\r\nno,1.25,Mill\r\nno,1.26,Barn\r\n"
+  roads = "minutes,to,from\r\n40,Port,Étang Sec\r\n7.25,E\u{301}tang Sec,Port\r\n"
+    + "2.5,Fork,Étang Sec\r\n10,Mill,Fork\r\n2.51,\"Bel, Air\",Fork\r\n1,Barn,Fork\r\n"
+  with_files(villages, sites, roads, () => {
+    expect run_command("{lists} --budget 2.5 --limit 12.5") == CommandResult { stdout: expected }
+  })
+}
+
+test "refuses a site that's listed again with spaces around its name" with scenarios {
+  sites = "Hall,1,no,300\nFort,1,no,\n Hall ,1,no,50\n"
+  with_stock_lists("Town,250\n", sites, "Town,Hall,5\nTown,Fort,20\n", () => {
+    expect run_command("{usual} --stock") == refused(`sites.csv: "Hall" is listed twice`)
+  })
+}
+
+test "refuses commitments that together cost a cent too much" with scenarios {
+  with_lists("Town,250\n", "Hall,1,yes\nFort,1.01,yes\n", "Town,Hall,5\nTown,Fort,20\n", () => {
+    expect run_command(usual) == refused("the committed sites cost 2.01, but the budget is 2.00")
   })
 }

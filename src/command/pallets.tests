@@ -203,3 +203,115 @@ test "refuses --pallet without --stock, or with a bad size" with scenarios {
     }
   })
 }
+
+test "a pallet, a population and a capacity are all written alike" with scenarios {
+  expected = """
+    250 people in 1 village, a budget of 2.00 and a limit of 30 minutes
+
+                                     Old plan  New plan
+    Depots                                  1         2
+    Cost                                 1.00      2.00
+    People within the limit               250       250
+      whichever depot is lost               0       250
+    Person-minutes to the primary    1,250.00  1,250.00
+      average minutes                    5.00      5.00
+      people left out, with no road         0         0
+    Person-minutes to the backup         0.00  5,000.00
+      average minutes                       -     20.00
+      people left out, with no road       250         0
+
+    Sites
+    Site  Cost  Old plan  New plan
+    Hall  1.00  open      open
+    Fort  1.00  -         open
+
+    Assignments under the old plan
+    Village  People  Primary  Minutes  Backup  Minutes  Within the limit
+    Town        250  Hall        5.00  -             -  primary only
+
+    Assignments under the new plan
+    Village  People  Primary  Minutes  Backup  Minutes  Within the limit
+    Town        250  Hall        5.00  Fort      20.00  both
+
+    Supply
+                                      Old plan  New plan
+    People supplied within the limit       250       250
+      at worst                               0       250
+    People with nothing                      0         0
+      at worst                             250         0
+    Kits to stock                          288       576
+
+    Stock under the new plan
+    Depot  Capacity  Usual  Stock  Pallets  When lost
+    Hall        300    250    288        6  -
+    Fort          -      0    288        6  Hall
+
+    Losses under the new plan
+    Depot lost  Within the limit  Beyond it  With nothing
+    Hall                     250          0             0
+    Fort                     250          0             0
+
+    """
+  sites = "Hall,1,no, 0300.00 \nFort,1,no,\"\"\n"
+  with_stock_lists("Town,+250.0\n", sites, "Town,Hall,5\nTown,Fort,20\n", () => {
+    expect run_command("{usual} --stock --pallet +048.00") == CommandResult { stdout: expected }
+    expect run_command("{usual} --stock --pallet 1e3")
+      == refused("--pallet has to be a whole number of at least 1 (see --help)")
+  })
+}
+
+test "the report's stocks are exact, even if they don't fit in 64 bits" with scenarios {
+  expected = """
+    9,223,372,036,854,775,807 people in 1 village, a budget of 2.00 and a limit of 0 minutes
+
+                                                      Old plan                   New plan
+    Depots                                                   2                          2
+    Cost                                                  2.00                       2.00
+    People within the limit          9,223,372,036,854,775,807  9,223,372,036,854,775,807
+      whichever depot is lost        9,223,372,036,854,775,807  9,223,372,036,854,775,807
+    Person-minutes to the primary                         0.00                       0.00
+      average minutes                                     0.00                       0.00
+      people left out, with no road                          0                          0
+    Person-minutes to the backup                          0.00                       0.00
+      average minutes                                     0.00                       0.00
+      people left out, with no road                          0                          0
+
+    Sites
+    Site  Cost  Old plan   New plan
+    Hall  1.00  committed  committed
+    Fort  1.00  committed  committed
+
+    Assignments under the old plan
+    Village                     People  Primary  Minutes  Backup  Minutes  Within the limit
+    Town     9,223,372,036,854,775,807  Hall        0.00  Fort       0.00  both
+
+    Assignments under the new plan
+    Village                     People  Primary  Minutes  Backup  Minutes  Within the limit
+    Town     9,223,372,036,854,775,807  Hall        0.00  Fort       0.00  both
+
+    Supply
+                                                        Old plan                    New plan
+    People supplied within the limit   9,223,372,036,854,775,807   9,223,372,036,854,775,807
+      at worst                         9,223,372,036,854,775,807   9,223,372,036,854,775,807
+    People with nothing                                        0                           0
+      at worst                                                 0                           0
+    Kits to stock                     36,893,488,147,419,103,224  36,893,488,147,419,103,224
+
+    Stock under the new plan
+    Depot  Capacity                      Usual                       Stock  Pallets  When lost
+    Hall          -  9,223,372,036,854,775,807  18,446,744,073,709,551,612        2  -
+    Fort          -                          0  18,446,744,073,709,551,612        2  Hall
+
+    Losses under the new plan
+    Depot lost           Within the limit  Beyond it  With nothing
+    Hall        9,223,372,036,854,775,807          0             0
+    Fort        9,223,372,036,854,775,807          0             0
+
+    """
+  most = Int.max_value()
+  roads = "Town,Hall,0\nTown,Fort,0\n"
+  with_stock_lists("Town,{most}\n", "Hall,1,yes,\nFort,1,yes,\n", roads, () => {
+    expect run_command("{lists} --budget 2 --limit 0 --stock --pallet {most - 1}")
+      == CommandResult { stdout: expected }
+  })
+}

@@ -1,7 +1,7 @@
 // The command's warnings about its input.
 import random
 import server/scenarios { CommandResult, run_command, write_file }
-import /src/main { refused, usual, with_coast_road, with_lists }
+import /src/main { refused, usual, with_coast_road, with_files, with_lists }
 
 // Writes the rows with a column of notes on each side, and blank lines here and there. Returns the
 // warnings that are due, going by the lines that each row was written on.
@@ -120,5 +120,100 @@ test "refused input gets only its error, though a row spans lines" with scenario
 
     write_file("roads.csv", "from,to,minutes\n\"Anse\n\",Baie,1\nBaie,Cap,-1\n")
     expect run_command(usual) == refused("roads.csv: minutes: can't be negative, on line 4")
+  })
+}
+
+test "a curly apostrophe makes another place" with scenarios {
+  expected = """
+    100 people in 1 village, a budget of 2.00 and a limit of 30 minutes
+
+                                     Old plan  New plan
+    Depots                                  1         1
+    Cost                                 1.00      1.00
+    People within the limit               100       100
+      whichever depot is lost               0         0
+    Person-minutes to the primary    1,000.00  1,000.00
+      average minutes                   10.00     10.00
+      people left out, with no road         0         0
+    Person-minutes to the backup         0.00      0.00
+      average minutes                       -         -
+      people left out, with no road       100       100
+
+    Sites
+    Site  Cost  Old plan  New plan
+    Port  1.00  open      open
+
+    Assignments under the old plan
+    Village  People  Primary  Minutes  Backup  Minutes  Within the limit
+    L'Anse      100  Port       10.00  -             -  primary only
+
+    Assignments under the new plan
+    Village  People  Primary  Minutes  Backup  Minutes  Within the limit
+    L'Anse      100  Port       10.00  -             -  primary only
+
+    """
+  with_lists("L'Anse,100\n", "Port,1,no\nMill,1,no\n", "L'Anse,Port,10\nL’Anse,Mill,5\n", () => {
+    expect run_command(usual) == CommandResult {
+      stdout: expected,
+      stderr: "depots: warning: a road ends at \"L’Anse\", which isn't a village or a site\n",
+    }
+  })
+}
+
+test "warns of a header that spans lines, and still plans" with scenarios {
+  expected = """
+    250 people in 1 village, a budget of 2.00 and a limit of 30 minutes
+
+                                     Old plan  New plan
+    Depots                                  1         2
+    Cost                                 1.00      2.00
+    People within the limit               250       250
+      whichever depot is lost               0       250
+    Person-minutes to the primary    1,250.00  1,250.00
+      average minutes                    5.00      5.00
+      people left out, with no road         0         0
+    Person-minutes to the backup         0.00  5,000.00
+      average minutes                       -     20.00
+      people left out, with no road       250         0
+
+    Sites
+    Site  Cost  Old plan  New plan
+    Hall  1.00  open      open
+    Fort  1.00  -         open
+
+    Assignments under the old plan
+    Village  People  Primary  Minutes  Backup  Minutes  Within the limit
+    Town        250  Hall        5.00  -             -  primary only
+
+    Assignments under the new plan
+    Village  People  Primary  Minutes  Backup  Minutes  Within the limit
+    Town        250  Hall        5.00  Fort      20.00  both
+
+    Supply
+                                      Old plan  New plan
+    People supplied within the limit       250       250
+      at worst                               0       250
+    People with nothing                      0         0
+      at worst                             250         0
+    Kits to stock                          250       500
+
+    Stock under the new plan
+    Depot  Capacity  Usual  Stock  When lost
+    Hall        300    250    250  -
+    Fort          -      0    250  Hall
+
+    Losses under the new plan
+    Depot lost  Within the limit  Beyond it  With nothing
+    Hall                     250          0             0
+    Fort                     250          0             0
+
+    """
+  sites = "name,cost,committed,capacity\nHall,1,no,300\nFort,1,no,\n"
+  roads = "from,to,minutes,\"state of\r\nthe road\"\r\nTown,Hall,5,paved\r\nTown,Fort,20,\r\n"
+  with_files("name,population\nTown,250\n", sites, roads, () => {
+    expect run_command("{usual} --stock") == CommandResult {
+      stdout: expected,
+      stderr: "depots: warning: roads.csv: quotation marks join lines 1 to 2 into one row\n",
+    }
   })
 }
