@@ -1,4 +1,3 @@
-import random
 import ./model { every_set_of_sites, model_allows, model_rank, model_situations, model_supply }
 import ./samples
 import ./survey { TravelTime }
@@ -43,15 +42,13 @@ fn model_choice(region: Region, old_depots: List<Size>) -> List<Size> {
 }
 
 test "from any start, a district gets the best of all the plans that keep the rules" (seed: u32) {
-  var rng = random.new(seed)
   regions = [
     samples.random_region(seed),
     samples.region_with_dear_sites(seed),
     samples.region_with_islands(seed),
   ]
-  for region in regions + regions.map(plain => samples.with_random_capacities(plain, seed)) {
-    starts = every_set_of_sites(region).filter(depots => model_allows(region, depots, []))
-    old_depots = rng.choice(starts) else panic("the commitments fit the budget")
+  for at, region in regions + regions.map(plain => samples.with_random_capacities(plain, seed)) {
+    old_depots = samples.random_old_depots(region, seed +% u32(at))
     expect chosen(region, old_depots) == model_choice(region, old_depots)
   }
 }

@@ -1,5 +1,6 @@
-// Regions for tests.
+// Regions and old plans for tests.
 import random
+import ./model { every_set_of_sites, model_allows }
 import ./name { Name }
 import ./region { Region }
 import ./survey { Cost, Minutes, Population, Money, Site, TravelTime, Village }
@@ -127,4 +128,11 @@ pub fn with_large_island(mainland: Region) -> Frozen<Region> {
   costs = mainland.sites.map(site => site.cost) + [0]
   plain = region(populations, times, budget: 12, costs: costs, committed: [mainland.sites.size])
   with_capacities(plain, mainland.sites.map(site => site.capacity) + [none])
+}
+
+// Any set of sites that fits the budget and includes the commitments.
+pub fn random_old_depots(drawn: Region, seed: u32) -> List<Size> {
+  var rng = random.new(seed)
+  allowed = every_set_of_sites(drawn).filter(depots => model_allows(drawn, depots, []))
+  rng.choice(allowed) else panic("the commitments fit the budget")
 }

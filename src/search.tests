@@ -100,10 +100,7 @@ test "that's also true when the stock is planned" (seed: u32) {
 
 fn check_local_best(region: Frozen<Region>, seed: u32) {
   sets = every_set_of_sites(region)
-  var rng = random.new(seed)
-  old_depots = rng.choice(sets.filter(depots => model_allows(region, depots, [])))
-    else panic("the commitments fit the budget")
-
+  old_depots = samples.random_old_depots(region, seed)
   found = improved(region, old_depots)
   expect sets.has(found) and model_allows(region, found, old_depots)
   expect model_rank(region, found) <= model_rank(region, old_depots)
@@ -167,10 +164,7 @@ fn model_best(
 
 // Runs the search and the model from a random start. Returns how often a depot was split in two.
 fn compare_with_model(region: Frozen<Region>, seed: u32) -> Int {
-  var rng = random.new(seed)
-  starts = every_set_of_sites(region).filter(depots => model_allows(region, depots, []))
-  old_depots = rng.choice(starts) else panic("the commitments fit the budget")
-
+  old_depots = samples.random_old_depots(region, seed)
   var depots = copy old_depots, splits = 0
   loop {
     if model_best(region, model_single_moves(region, depots), depots, old_depots) is some(next) {
