@@ -4,6 +4,7 @@ import cli
 import io
 import system
 import ./baseline
+import ./checks
 import ./choice
 import ./ledger
 import ./number { Written }
@@ -11,6 +12,7 @@ import ./old_module { OldModule }
 import ./pallet { Pallet }
 import ./plan { Plan }
 import ./priorities { rank_of }
+import ./reading
 import ./report
 import ./search
 import ./survey { Minutes, Money, Survey }
@@ -42,14 +44,14 @@ type Failure { cause: Cause, message: Text }
 
 fn read_list<T: Owned>(
   file: cli.File,
-  parse: fn(Str) -> List<T> fails survey.Invalid,
+  parse: fn(Str) -> List<T> fails checks.Invalid,
   edit warnings: List<Text>,
 ) -> List<T> {
   text = io.read_text(file.path()) catch e {
     fail Failure { cause: :bad_input, message: e.unquoted() }
   }
 
-  (rows, joined) = (parse(text), survey.joined_rows(text)) catch e {
+  (rows, joined) = (parse(text), reading.joined_rows(text)) catch e {
     fail Failure { cause: :bad_input, message: "{file}: {e.message}" }
   }
 
@@ -68,19 +70,19 @@ spec fn was_read(input: Survey, options: Options) -> Bool {
     and input.plans_stock == options.stock
     and (any io.read_text(path, _) returned text {
       path == options.villages.path()
-        and survey.read_villages(text) returns list
+        and reading.read_villages(text) returns list
         and list == input.villages
     })
     and (any io.read_text(path, _) returned text {
       path == options.sites.path()
         and if options.stock {
-          survey.read_sites_with_capacity(text) returns list and list == input.sites
+          reading.read_sites_with_capacity(text) returns list and list == input.sites
         } else {
-          survey.read_sites(text) returns list and list == input.sites
+          reading.read_sites(text) returns list and list == input.sites
         }
     })
     and (any io.read_text(path, _) returned text {
-      path == options.roads.path() and survey.read_roads(text) returns list and list == input.roads
+      path == options.roads.path() and reading.read_roads(text) returns list and list == input.roads
     })
 }
 
@@ -88,14 +90,14 @@ spec fn was_read(input: Survey, options: Options) -> Bool {
 fn read_survey(options: Options, edit warnings: List<Text>) -> Survey {
   claim if succeeds { was_read(result, options) }
 
-  villages = read_list(options.villages, survey.read_villages, edit warnings)
+  villages = read_list(options.villages, reading.read_villages, edit warnings)
   sites = if options.stock {
-    read_list(options.sites, survey.read_sites_with_capacity, edit warnings)
+    read_list(options.sites, reading.read_sites_with_capacity, edit warnings)
   } else {
-    read_list(options.sites, survey.read_sites, edit warnings)
+    read_list(options.sites, reading.read_sites, edit warnings)
   }
 
-  roads = read_list(options.roads, survey.read_roads, edit warnings)
+  roads = read_list(options.roads, reading.read_roads, edit warnings)
   budget = Money.units(options.budget.value.units)
   limit = Minutes.units(options.limit.value.units)
   Survey.new(villages, sites, roads, budget, limit, options.stock) catch e {

@@ -1,0 +1,97 @@
+// Reads each of the three lists from CSV.
+import csv
+import ./checks { Invalid, check_names }
+import ./name { Name, tidy }
+import ./number { has_extra_places }
+import ./survey { Cost, Population, Road, Site, Village }
+
+type Answer = yes | no
+data SiteRow { name: Name, cost: Cost, committed: Answer }
+data CapacityRow { name: Name, cost: Cost, committed: Answer, capacity: Population? }
+
+SiteRow is csv.Csv
+CapacityRow is csv.Csv
+
+pub fn read_villages(text: Str) -> List<Village> {
+  villages = read_rows<Village>(text, number_columns: ["population"])
+  check_names(villages.map(village => village.name))
+  villages
+}
+
+pub fn read_sites(text: Str) -> List<Site> {
+  rows = read_rows<SiteRow>(text, number_columns: ["cost"])
+  check_names(rows.map(row => row.name))
+  rows.map(row => Site { name: row.name, cost: row.cost, is_committed: row.committed is :yes })
+}
+
+pub fn read_sites_with_capacity(text: Str) -> List<Site> {
+  rows = read_rows<CapacityRow>(text, number_columns: ["cost", "capacity"])
+  check_names(rows.map(row => row.name))
+  rows.map(row => Site {
+    name: row.name,
+    cost: row.cost,
+    is_committed: row.committed is :yes,
+    capacity: row.capacity,
+  })
+}
+
+pub fn read_roads(text: Str) -> List<Road> { read_rows<Road>(text, number_columns: ["minutes"]) }
+
+// Reads the text as a cell in a list of villages, so that just the same spellings are accepted.
+pub fn read_population(text: Str) -> Population? {
+  var list = csv.Writer.for_programs(',')
+  list.write_header<Village>()
+  list.write_row(["any", Text(text)])
+  villages = read_villages(list.take_text()) catch _ { return none }
+  villages[0].population
+}
+
+fn read_rows<T: csv.Csv + Owned>(text: Str, number_columns: [Str]) -> List<T> {
+  var rows = List<T>()
+  {
+    var reader = csv.named_reader(text, ',')
+    reader.rename_columns(column => tidy(column).lower_ascii())
+    for column in csv.column_names<T>() {
+      if not reader.names.has(column) { fail Invalid { message: "there's no {column} column" } }
+    }
+
+    while reader.next() {
+      rows.push(reader.decode<T>(csv.RecordOptions { trim_cells: true }))
+      for column in number_columns {
+        if reader.get(column) is some(cell) and has_extra_places(cell) {
+          rule = "must be a number with at most 2 decimal places"
+          fail Invalid { message: "{column}: {rule}, on line {reader.line}" }
+        }
+      }
+    }
+  } catch e {
+    fail match e {
+      Invalid(invalid) => invalid
+      csv.ParseError(error) => Invalid { message: "{error}" }
+      csv.RecordError(error) => Invalid { message: "{error}" }
+    }
+  }
+
+  rows
+}
+
+// The first and last lines of a row.
+pub data Span { first: Int, last: Int }
+
+// The rows that span lines, even the header. Each may hold a long note, or else rows that were
+// swallowed between two ditto marks.
+pub fn joined_rows(text: Str) -> List<Span> {
+  var reader = csv.reader(text, ','), spans = List<Span>()
+  {
+    while reader.next() {
+      breaks = reader.row.sum(cell => cell.count("\n"))
+      if breaks > 0 {
+        spans.push(Span { first: reader.line, last: reader.line + breaks })
+      }
+    }
+  } catch e {
+    fail Invalid { message: "{e}" }
+  }
+
+  spans
+}
