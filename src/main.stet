@@ -75,11 +75,8 @@ spec fn was_read(input: Survey, options: Options) -> Bool {
     })
     and (any io.read_text(path, _) returned text {
       path == options.sites.path()
-        and if options.stock {
-          reading.read_sites_with_capacity(text) returns list and list == input.sites
-        } else {
-          reading.read_sites(text) returns list and list == input.sites
-        }
+        and reading.read_sites(text, options.stock) returns list
+        and list == input.sites
     })
     and (any io.read_text(path, _) returned text {
       path == options.roads.path() and reading.read_roads(text) returns list and list == input.roads
@@ -91,12 +88,7 @@ fn read_survey(options: Options, edit warnings: List<Text>) -> Survey {
   claim if succeeds { was_read(result, options) }
 
   villages = read_list(options.villages, reading.read_villages, edit warnings)
-  sites = if options.stock {
-    read_list(options.sites, reading.read_sites_with_capacity, edit warnings)
-  } else {
-    read_list(options.sites, reading.read_sites, edit warnings)
-  }
-
+  sites = read_list(options.sites, text => reading.read_sites(text, options.stock), edit warnings)
   roads = read_list(options.roads, reading.read_roads, edit warnings)
   budget = Money.units(options.budget.value.units)
   limit = Minutes.units(options.limit.value.units)

@@ -6,11 +6,9 @@ import ./number { has_extra_places }
 import ./survey { Cost, Population, Road, Site, Village }
 
 type Answer = yes | no
-data SiteRow { name: Name, cost: Cost, committed: Answer }
-data CapacityRow { name: Name, cost: Cost, committed: Answer, capacity: Population? }
+data SiteRow { name: Name, cost: Cost, committed: Answer, capacity: Population? }
 
 SiteRow is csv.Csv
-CapacityRow is csv.Csv
 
 pub fn read_villages(text: Str) -> List<Village> {
   villages = read_rows<Village>(text, number_columns: ["population"])
@@ -18,14 +16,10 @@ pub fn read_villages(text: Str) -> List<Village> {
   villages
 }
 
-pub fn read_sites(text: Str) -> List<Site> {
-  rows = read_rows<SiteRow>(text, number_columns: ["cost"])
-  check_names(rows.map(row => row.name))
-  rows.map(row => Site { name: row.name, cost: row.cost, is_committed: row.committed is :yes })
-}
-
-pub fn read_sites_with_capacity(text: Str) -> List<Site> {
-  rows = read_rows<CapacityRow>(text, number_columns: ["cost", "capacity"])
+// Unless the stock is planned, the capacities aren't read, so they may be missing or hold anything.
+pub fn read_sites(text: Str, plans_stock: Bool = false) -> List<Site> {
+  ignored: List<Str> = if plans_stock { [] } else { ["capacity"] }
+  rows = read_rows<SiteRow>(text, number_columns: ["cost", "capacity"], ignored: ignored)
   check_names(rows.map(row => row.name))
   rows.map(row => Site {
     name: row.name,
@@ -46,17 +40,13 @@ pub fn read_population(text: Str) -> Population? {
   villages[0].population
 }
 
-fn read_rows<T: csv.Csv + Owned>(text: Str, number_columns: [Str]) -> List<T> {
+// A field whose column is `ignored` is none in every row.
+fn read_rows<T: csv.Csv + Owned>(text: Str, number_columns: [Str], ignored: [Str] = []) -> List<T> {
   var rows = List<T>()
   {
-    var reader = csv.named_reader(text, ',')
-    reader.rename_columns(column => tidy(column).lower_ascii())
-    for column in csv.column_names<T>() {
-      if not reader.names.has(column) { fail Invalid { message: "there's no {column} column" } }
-    }
-
+    var reader = read_header(text, csv.column_names<T>(), ignored)
     while reader.next() {
-      rows.push(reader.decode<T>(csv.RecordOptions { trim_cells: true }))
+      rows.push(reader.decode<T>(csv.RecordOptions { trim_cells: true, allow_missing: ignored }))
       for column in number_columns {
         if reader.get(column) is some(cell) and has_extra_places(cell) {
           rule = "must be a number with at most 2 decimal places"
@@ -73,6 +63,22 @@ fn read_rows<T: csv.Csv + Owned>(text: Str, number_columns: [Str]) -> List<T> {
   }
 
   rows
+}
+
+// Returns a reader for the rows below the header, which doesn't see the ignored columns.
+fn read_header(text: Str, columns: [Text], ignored: [Str]) -> csv.Reader {
+  var reader = csv.named_reader(text, ',')
+  reader.rename_columns(column => tidy(column).lower_ascii())
+
+  // This is a second step so that two columns with one name are refused, even if it's ignored.
+  reader.rename_columns(column => if ignored.has(column) { "" } else { Text(column) })
+  for column in columns {
+    if not reader.names.has(column) and not ignored.has(column) {
+      fail Invalid { message: "there's no {column} column" }
+    }
+  }
+
+  reader
 }
 
 // The first and last lines of a row.

@@ -58,12 +58,12 @@ test "nor can a second column of the same name" {
 }
 
 fn about_capacities(rows: Str) -> Text {
-  complaint(() => read_sites_with_capacity("name,cost,committed,capacity\n{rows}").size)
+  complaint(() => read_sites("name,cost,committed,capacity\n{rows}", plans_stock: true).size)
 }
 
 test "a capacity may be zero, or blank for no limit" {
   text = "name, Capacity,cost,committed\nA,0,1,yes\nB,,1,no\nC, ,1,no\nD,\"\",1,no\nE, 7.00 ,1,no\n"
-  sites = read_sites_with_capacity(text)
+  sites = read_sites(text, plans_stock: true)
   expect sites.map(site => site.capacity) == [0, none, none, none, 7]
   expect sites.map(site => Site { ..site, capacity: none }) == read_sites(text)
 }
@@ -78,7 +78,13 @@ test "a list with capacities is checked like any other" {
   expect about_capacities("A,4.000,no,1") == about_sites("A,4.000,no")
   expect about_capacities("A,1,no,1\nA,1,no,2") == `"A" is listed twice`
   expect about_capacities("") == "there are no rows below the header"
-  expect read_sites_with_capacity("name,cost,committed\nA,1,no\n") fails Invalid {
+  expect read_sites("name,cost,committed\nA,1,no\n", plans_stock: true) fails Invalid {
     message: "there's no capacity column",
+  }
+}
+
+test "two columns of capacities are refused, even when neither is read" {
+  expect read_sites("name,cost,committed,capacity,Capacity\nA,1,no,1,2\n") fails Invalid {
+    message: "two columns have the same name, on line 1",
   }
 }
