@@ -1,5 +1,5 @@
 // Kits are sold by the pallet, so a depot's stock is rounded up.
-import ./reading
+import ./number
 import ./survey { Population }
 
 pub data Pallet { kits: PalletSize }
@@ -16,7 +16,7 @@ pub Pallet is FromText {
   misfit = "has to be a whole number of at least 1"
 
   fn read(text: Str) -> Pallet? {
-    kits = try reading.read_population(text)
+    kits = try number.read_whole(text)
     Pallet { kits: try PalletSize.of(kits) }
   }
 }

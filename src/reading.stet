@@ -31,15 +31,6 @@ pub fn read_sites(text: Str, plans_stock: Bool = false) -> List<Site> {
 
 pub fn read_roads(text: Str) -> List<Road> { read_rows<Road>(text, number_columns: ["minutes"]) }
 
-// Reads the text as a cell in a list of villages, so that just the same spellings are accepted.
-pub fn read_population(text: Str) -> Population? {
-  var list = csv.Writer.for_programs(',')
-  list.write_header<Village>()
-  list.write_row(["any", Text(text)])
-  villages = read_villages(list.take_text()) catch _ { return none }
-  villages[0].population
-}
-
 // A field whose column is `ignored` is none in every row.
 fn read_rows<T: csv.Csv + Owned>(text: Str, number_columns: [Str], ignored: [Str] = []) -> List<T> {
   var rows = List<T>()
