@@ -16,6 +16,7 @@ import ./reading
 import ./report
 import ./search
 import ./survey { Minutes, Money, Survey }
+import ./warning { Warning }
 
 // Chooses relief depots that keep villages within reach when any one depot is lost.
 data Options {
@@ -42,11 +43,14 @@ table Cause   | exit_code: u8 {
 
 type Failure { cause: Cause, message: Text }
 
+// The warnings are kept until all of the input is accepted, since refused input gets only its
+// error.
+type Input { survey: Survey, warnings: List<Warning> }
+
 fn read_list<T: Owned>(
   file: cli.File,
   parse: fn(Str) -> List<T> fails checks.Invalid,
-  edit warnings: List<Text>,
-) -> List<T> {
+) -> (List<T>, List<Warning>) {
   text = io.read_text(file.path()) catch e {
     fail Failure { cause: :bad_input, message: e.unquoted() }
   }
@@ -55,11 +59,7 @@ fn read_list<T: Owned>(
     fail Failure { cause: :bad_input, message: "{file}: {e.message}" }
   }
 
-  for span in joined {
-    warnings.push("{file}: quotation marks join lines {span.first} to {span.last} into one row")
-  }
-
-  rows
+  (rows, joined.map(span => Warning.joined_row("{file}", span)))
 }
 
 // Whether each list is what its reader made of the file that its option names, and the budget and
@@ -83,30 +83,34 @@ spec fn was_read(input: Survey, options: Options) -> Bool {
     })
 }
 
-// The warnings are kept for later, since input that's refused gets only its error.
-fn read_survey(options: Options, edit warnings: List<Text>) -> Survey {
-  claim if succeeds { was_read(result, options) }
+fn read_input(options: Options) -> Input {
+  claim if succeeds { was_read(result.survey, options) }
 
-  villages = read_list(options.villages, reading.read_villages, edit warnings)
-  sites = read_list(options.sites, text => reading.read_sites(text, options.stock), edit warnings)
-  roads = read_list(options.roads, reading.read_roads, edit warnings)
+  (villages, about_villages) = read_list(options.villages, reading.read_villages)
+  (sites, about_sites) = read_list(options.sites, text => reading.read_sites(text, options.stock))
+  (roads, about_roads) = read_list(options.roads, reading.read_roads)
   budget = Money.units(options.budget.value.units)
   limit = Minutes.units(options.limit.value.units)
-  Survey.new(villages, sites, roads, budget, limit, options.stock) catch e {
+  checked = Survey.new(villages, sites, roads, budget, limit, options.stock) catch e {
     fail Failure { cause: :bad_input, message: e.message }
   }
+
+  warnings = about_villages + about_sites + about_roads + warning.about_names(checked)
+  Input { survey: checked, warnings }
 }
+
+fn warn(about: Warning) { Log.line("depots: warning: {about.message()}") }
 
 fn run(options: Options) {
   // Python is asked once, about the lists that were read.
   claim OldModule.plan.calls.size <= 1
   claim before OldModule.plan(question) {
-    last read_survey(options, _) returned lists and baseline.asks_about(question, lists)
+    last read_input(options) returned given and baseline.asks_about(question, given.survey)
   }
 
   // The report is about those lists. Its times are Python's, and so is the plan that it calls old.
   claim before report.compare(first, _, _) {
-    last read_survey(options, _) returned lists and baseline.has_lists(first.region, lists)
+    last read_input(options) returned given and baseline.has_lists(first.region, given.survey)
   }
 
   claim before report.compare(first, _, _) {
@@ -159,26 +163,14 @@ fn run(options: Options) {
     size == options.pallet and last choice.new_plan(first) returned second
   }
 
-  var warnings = List<Text>()
-  input = read_survey(options, edit warnings)
-  for warning in warnings { Log.line("depots: warning: {system.unquoted_line(warning)}") }
+  input = read_input(options)
+  for found in input.warnings { warn(found) }
 
-  for junction in input.dead_ends() {
-    Log.line("depots: warning: a road ends at {junction}, which isn't a village or a site")
-  }
-
-  for place in input.places_without_roads() {
-    Log.line("depots: warning: no road leads to {place}")
-  }
-
-  start = baseline.compute(input) catch e {
+  start = baseline.compute(input.survey) catch e {
     fail Failure { cause: :old_module, message: "the old Python module failed: {e.reason}" }
   }
 
-  if not choice.is_district(start.region) {
-    reason: LogLine = "more than {choice.max_uncommitted} sites are uncommitted"
-    Log.line("depots: warning: {reason}, so the plan may not be the best")
-  }
+  if not choice.is_district(start.region) { warn(:too_many_sites) }
 
   old_plan = Plan.new(Frozen.of(start.region), start.old_depots)
   output = report.compare(old_plan, choice.new_plan(old_plan), options.pallet)
