@@ -5,7 +5,6 @@ import ./pallet { Pallet, single_kit }
 import ./plan { Plan }
 import ./region { Region }
 import ./score { Score }
-import ./shortfall { Shortfall }
 import ./stock { Outlook }
 import ./survey { Minutes }
 
@@ -17,13 +16,7 @@ pub fn compare(old_plan: Plan, new_plan: Plan, pallet: Pallet? = none) -> Text {
     "Assignments under the old plan\n{assignments(old_plan)}",
     "Assignments under the new plan\n{assignments(new_plan)}",
   ]
-  if new_plan.region.plans_stock {
-    outlook = Outlook.of(new_plan)
-    supply = side_by_side(supply_figures(old_plan, pallet), supply_figures(new_plan, pallet))
-    parts.push("Supply\n{supply}")
-    parts.push("Stock under the new plan\n{stocks(new_plan.region, outlook, pallet)}")
-    parts.push("Losses under the new plan\n{losses(new_plan.region, outlook)}")
-  }
+  if new_plan.region.plans_stock { parts.append(supply_tables(old_plan, new_plan, pallet)) }
 
   parts.join("\n")
 }
@@ -121,44 +114,55 @@ fn reach(region: Region, assignment: Assignment) -> Text {
   if is_within(assignment.primary, region.limit) { "primary only" } else { "neither" }
 }
 
-fn supply_figures(plan: Plan, pallet: Pallet?) -> List<(Text, Text)> {
-  outlook = Outlook.of(plan)
-  shortfall = Shortfall.of(plan)
-  kits = outlook.total_stock(plan.region, pallet else single_kit)
+fn supply_tables(old_plan: Plan, new_plan: Plan, pallet: Pallet?) -> List<Text> {
+  region = new_plan.region
+  outlook = Outlook.of(new_plan)
+  old_figures = supply_figures(old_plan.region, Outlook.of(old_plan), pallet)
+  [
+    "Supply\n{side_by_side(old_figures, supply_figures(region, outlook, pallet))}",
+    "Stock under the new plan\n{stocks(region, outlook, pallet)}",
+    "Losses under the new plan\n{losses(region, outlook)}",
+  ]
+}
+
+fn supply_figures(region: Region, outlook: Outlook, pallet: Pallet?) -> List<(Text, Text)> {
+  kits = outlook.total_stock(region, pallet else single_kit)
   [
     ("People supplied within the limit", outlook.usual.within.with_commas()),
-    ("  at worst", (plan.region.population() - shortfall.not_within.worst).with_commas()),
+    ("  at worst", outlook.fewest_within.with_commas()),
     ("People with nothing", outlook.usual.nothing.with_commas()),
-    ("  at worst", shortfall.nothing.worst.with_commas()),
+    ("  at worst", outlook.most_with_nothing.with_commas()),
     ("Kits to stock", kits.text().with_commas()),
   ]
 }
 
-fn stocks(region: Region, outlook: Outlook, pallet: Pallet?) -> Text {
-  var header: List<Text> = ["Depot", "Capacity", "Usual", "Stock"]
-  var alignments: List<unicode.Align> = [:left, :right, :right, :right]
-  if pallet is not none {
-    header.push("Pallets")
-    alignments.push(:right)
-  }
+table StockColumn | title: Str  | alignment: unicode.Align {
+  depot           | "Depot"     | :left
+  capacity        | "Capacity"  | :right
+  usual           | "Usual"     | :right
+  stock           | "Stock"     | :right
+  pallets         | "Pallets"   | :right
+  when_lost       | "When lost" | :left
+}
 
-  var rows: List<List<Text>> = [header + ["When lost"]]
-  for depot in outlook.losses.map(loss => loss.depot) {
+fn stocks(region: Region, outlook: Outlook, pallet: Pallet?) -> Text {
+  columns = StockColumn.all.filter(column => column != :pallets or pallet is not none)
+  var rows: List<List<Text>> = [columns.map(column => Text(column.title))]
+  for depot in outlook.depots {
     site = region.sites[depot]
     when_lost = outlook.stock(depot).when_lost
     order = outlook.order(region, depot, pallet else single_kit)
-    var row: List<Text> = [
-      Text(site.name),
-      if site.capacity is some(kits) { kits.with_commas() } else { "-" },
-      outlook.usual.handed_out[depot].with_commas(),
-      order.stock.text().with_commas(),
-    ]
-    if pallet is not none { row.push(order.pallets.with_commas()) }
-    row.push(if when_lost is some(lost) { Text(region.sites[lost].name) } else { "-" })
-    rows.push(row)
+    rows.push(columns.map(column => match column {
+      :depot => Text(site.name)
+      :capacity => if site.capacity is some(kits) { kits.with_commas() } else { "-" }
+      :usual => outlook.usual.handed_out[depot].with_commas()
+      :stock => order.stock.text().with_commas()
+      :pallets => order.pallets.with_commas()
+      :when_lost => if when_lost is some(lost) { Text(region.sites[lost].name) } else { "-" }
+    }))
   }
 
-  unicode.format_table(rows, alignments)
+  unicode.format_table(rows, columns.map(column => column.alignment))
 }
 
 fn losses(region: Region, outlook: Outlook) -> Text {

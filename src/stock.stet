@@ -7,8 +7,11 @@ import ./supply { Supply }
 
 // Every situation that a plan faces.
 pub type Outlook {
-  pub readonly usual: Supply,       // with no depot lost
-  pub readonly losses: List<Loss>,  // one for each depot, in the order of the sites
+  pub readonly depots: List<Size>,      // in the order of the sites
+  pub readonly usual: Supply,           // with no depot lost
+  pub readonly losses: List<Loss>,      // one for each depot
+  pub readonly fewest_within: Int,      // the people supplied within the limit, at worst
+  pub readonly most_with_nothing: Int,  // the people with nothing, at worst
 }
 
 pub data Loss { depot: Size, supply: Supply }
@@ -20,19 +23,34 @@ pub data Stock {
 
 pub spec fn Outlook.is_for(self, plan: Plan) -> Bool {
   @usual.is_for(plan.region, plan.depots, none)
-    and @losses.map(loss => loss.depot) == plan.depots.sorted()
+    and @depots == plan.depots.sorted()
+    and @losses.map(loss => loss.depot) == @depots
     and every loss in @losses { loss.supply.is_for(plan.region, plan.depots, loss.depot) }
 }
 
 pub fn Outlook.of(plan: Plan) -> Outlook {
   claim result.is_for(plan)
+  claim result.most_with_nothing == ledger.worst(plan.region, plan.depots, :nothing)
+  claim result.fewest_within
+    == ledger.people(plan.region) - ledger.worst(plan.region, plan.depots, :not_within)
 
-  var losses = List<Loss>()
-  for depot in plan.depots.sorted() {
-    losses.push(Loss { depot, supply: Supply.of(plan.region, plan.depots, lost: depot) })
+  depots = plan.depots.sorted()
+  usual = Supply.of(plan.region, plan.depots, lost: none)
+  var losses = List<Loss>(), fewest_within = usual.within, most_with_nothing = usual.nothing
+  for at, depot in depots {
+    spec done = depots[..at]
+
+    invariant most_with_nothing == ledger.worst_among(plan.region, plan.depots, done, :nothing)
+    invariant ledger.people(plan.region) - fewest_within
+      == ledger.worst_among(plan.region, plan.depots, done, :not_within)
+
+    supply = Supply.of(plan.region, plan.depots, lost: depot)
+    fewest_within = min(fewest_within, supply.within)
+    most_with_nothing = max(most_with_nothing, supply.nothing)
+    losses.push(Loss { depot, supply })
   }
 
-  Outlook { usual: Supply.of(plan.region, plan.depots, lost: none), losses }
+  Outlook { depots, usual, losses, fewest_within, most_with_nothing }
 }
 
 // Whether that's the most kits that the site hands out in any situation.
@@ -71,7 +89,7 @@ pub fn Outlook.order(self, region: Region, depot: Size, pallet: Pallet) -> Order
 
 // Several depots may each hold a kit for the same person, so this may not fit in an Int.
 pub fn Outlook.total_stock(self, region: Region, pallet: Pallet) -> i128 {
-  @losses.sum(loss => @order(region, loss.depot, pallet).stock)
+  @depots.sum(depot => @order(region, depot, pallet).stock)
 }
 
 // No depot's stock exceeds its capacity.
