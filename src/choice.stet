@@ -72,7 +72,7 @@ fn best_plan(old_plan: Plan) -> Plan {
     }
   }
 
-  if found is some(best) and best.rank < start.rank { best.plan } else { old_plan }
+  if found is some(best) and best.standing < start.standing { best.plan } else { old_plan }
 }
 
 // Returns the best way to add some of the undecided sites to the plan, or none if no way keeps the

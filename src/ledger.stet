@@ -71,8 +71,17 @@ pub spec fn lacking(region: Region, depots: [Size], lost: Size?, lack: Lack) -> 
 }
 
 // The three priorities for one lack, in order.
-pub spec fn toll(region: Region, depots: [Size], lack: Lack) -> (Int, Int, Int) {
-  (worst(region, depots, lack), lacking(region, depots, none, lack), extra(region, depots, lack))
+pub spec data LackRank { worst: Int = 0, usual: Int = 0, extra: Int = 0 }
+pub LackRank is Ordered
+
+pub spec fn LackRank.has_no_negatives(self) -> Bool { @worst >= 0 and @usual >= 0 and @extra >= 0 }
+
+pub spec fn lack_rank(region: Region, depots: [Size], lack: Lack) -> LackRank {
+  LackRank {
+    worst: worst(region, depots, lack),
+    usual: lacking(region, depots, none, lack),
+    extra: extra(region, depots, lack),
+  }
 }
 
 // How many more go without when a depot is lost than with none lost, added up over the depots.
@@ -138,9 +147,9 @@ pub proof fn is_finished(region: Region, kits: [Int], count: Int, later: Int) {
   }
 }
 
-pub proof fn toll_ignores_order(region: Region, one: [Size], other: [Size], lack: Lack) {
+pub proof fn lack_rank_ignores_order(region: Region, one: [Size], other: [Size], lack: Lack) {
   require is_permutation(one, other)
-  claim toll(region, one, lack) == toll(region, other, lack)
+  claim lack_rank(region, one, lack) == lack_rank(region, other, lack)
 
   prove every site in one { other.has(site) }
   prove every site in other { one.has(site) }

@@ -1,46 +1,59 @@
 // The charity's order of priorities, for claims. It's worked out from the table of times and a list
 // of depots, so it also ranks plans that the search never builds.
 import ./assignment { Trip }
-import ./ledger
+import ./ledger { LackRank }
 import ./plan { Plan, nearest_two }
 import ./region { Region }
 
 // What a plan is judged by. Each is added up over all the people, and lower is better.
 pub type Measure = exposed | out_of_reach | no_primary | primary_time | no_backup | backup_time
 
-// Supply, the six measures, and then the cost. Lower is better, and a part outweighs all that
-// follow it.
-pub type Rank = (SupplyRank, Int, Int, Int, Int, Int, Int, Int)
+// The whole order. Lower is better, and a field outweighs all that follow it.
+pub spec data Rank {
+  supply: SupplyRank,
+  exposed: Int,
+  out_of_reach: Int,
+  no_primary: Int,
+  primary_time: Int,
+  no_backup: Int,
+  backup_time: Int,
+  cost: Int,
+}
 
 // Three priorities for the people with nothing, and three for those not supplied within the limit.
-pub type SupplyRank = ((Int, Int, Int), (Int, Int, Int))
+pub spec data SupplyRank { nothing: LackRank = LackRank {}, not_within: LackRank = LackRank {} }
+
+pub Rank is Ordered
+pub SupplyRank is Ordered
 
 pub spec fn supply_rank(region: Region, depots: [Size]) -> SupplyRank {
   opaque
 
-  claim result.0.0 >= 0 and result.0.1 >= 0 and result.0.2 >= 0
-  claim result.1.0 >= 0 and result.1.1 >= 0 and result.1.2 >= 0
-  claim if region.plans_stock { result.0 == ledger.toll(region, depots, :nothing) }
+  claim result.nothing.has_no_negatives() and result.not_within.has_no_negatives()
+  claim if region.plans_stock { result.nothing == ledger.lack_rank(region, depots, :nothing) }
 
-  if not region.plans_stock { return ((0, 0, 0), (0, 0, 0)) }
-  (ledger.toll(region, depots, :nothing), ledger.toll(region, depots, :not_within))
+  if not region.plans_stock { return SupplyRank {} }
+  SupplyRank {
+    nothing: ledger.lack_rank(region, depots, :nothing),
+    not_within: ledger.lack_rank(region, depots, :not_within),
+  }
 }
 
 pub spec fn rank_of(plan: Plan) -> Rank { rank(plan.region, plan.depots) }
 
 pub spec fn rank(region: Region, depots: [Size]) -> Rank {
-  claim result.7 >= 0
+  claim result.cost >= 0
 
-  (
-    supply_rank(region, depots),
-    total(region, depots, :exposed),
-    total(region, depots, :out_of_reach),
-    total(region, depots, :no_primary),
-    total(region, depots, :primary_time),
-    total(region, depots, :no_backup),
-    total(region, depots, :backup_time),
-    depots.sum(site => region.price(site)),
-  )
+  Rank {
+    supply: supply_rank(region, depots),
+    exposed: total(region, depots, :exposed),
+    out_of_reach: total(region, depots, :out_of_reach),
+    no_primary: total(region, depots, :no_primary),
+    primary_time: total(region, depots, :primary_time),
+    no_backup: total(region, depots, :no_backup),
+    backup_time: total(region, depots, :backup_time),
+    cost: depots.sum(site => region.price(site)),
+  }
 }
 
 // Whether the depots have a better rank than the others. A tie goes to the fewest depots, and then

@@ -5,8 +5,8 @@ import ./priorities { Measure, share }
 import ./region { Region }
 import ./survey { Minutes, Population, TravelTime }
 
-// Lower is better. Scores compare field by field, so this order is the charity's priorities. The
-// first two fields, and those that begin with `no_`, count people.
+// The six priorities for travel, which come after a plan's Shortfall and before its cost. Lower is
+// better, and they compare field by field. All but the two times count people.
 pub data Score {
   exposed: Int = 0,  // have fewer than two depots within the limit, so one loss can strand them
   out_of_reach: Int = 0,  // have no depot within the limit

@@ -26,23 +26,21 @@ pub fn improve(old_plan: Plan) -> Plan {
   var current = copy old_plan, judge = Judge.new(old_plan)
   loop {
     spec rank = rank_of(current)
-    spec nothing = rank.0.0
-    spec not_within = rank.0.1
 
     decreases (
-      nothing.0,
-      nothing.1,
-      nothing.2,
-      not_within.0,
-      not_within.1,
-      not_within.2,
-      rank.1,
-      rank.2,
-      rank.3,
-      rank.4,
-      rank.5,
-      rank.6,
-      rank.7,
+      rank.supply.nothing.worst,
+      rank.supply.nothing.usual,
+      rank.supply.nothing.extra,
+      rank.supply.not_within.worst,
+      rank.supply.not_within.usual,
+      rank.supply.not_within.extra,
+      rank.exposed,
+      rank.out_of_reach,
+      rank.no_primary,
+      rank.primary_time,
+      rank.no_backup,
+      rank.backup_time,
+      rank.cost,
     )
 
     current = best_move(current, edit judge, old_plan) else return current
@@ -78,14 +76,18 @@ pub spec fn is_partial(plan: Plan, old_plan: Plan) -> Bool {
   identical(plan.region, old_plan.region) and plan.region.keeps_commitments(plan.depots)
 }
 
-// A plan with what ranks it. Of two that serve the villages equally well, the cheaper is better.
-pub type Candidate { pub readonly plan: Plan, pub readonly rank: (Shortfall, Score, Money) }
-  claim @rank.1.exposed == @plan.people_exposed()
-  claim as_rank(@rank.0, @rank.1, @rank.2) == rank_of(@plan)
+// A plan's rank, as the search works it out. Lower is better.
+pub data Standing { shortfall: Shortfall, score: Score, cost: Money }
+pub Standing is Ordered
+
+pub type Candidate { pub readonly plan: Plan, pub readonly standing: Standing }
+  claim @standing.score.exposed == @plan.people_exposed()
+  claim @standing.rank() == rank_of(@plan)
 
 pub fn Candidate.new(take plan: Plan) -> Candidate {
-  rank = (Shortfall.of(plan), Score.of_plan(plan), plan.cost())
-  Candidate { plan, rank }
+  shortfall = Shortfall.of(plan)
+  standing = Standing { shortfall, score: Score.of_plan(plan), cost: plan.cost() }
+  Candidate { plan, standing }
 }
 
 // Compares plans with the best so far.
@@ -119,10 +121,11 @@ pub fn Judge.weigh(edit self, take plan: Plan, best: Candidate, wins_tie: Bool) 
 
   // Supply takes the longest to work out, so what would settle a tie in it is compared first.
   cost = plan.cost()
-  (bar, best_score, best_cost) = best.rank
-  wins_otherwise = (score, cost, not wins_tie) < (best_score, best_cost, true)
-  supply = try Shortfall.if_it_beats(plan, bar, wins_otherwise, @unavoidable, edit @blame)
-  Candidate { plan, rank: (supply, score, cost) }
+  bar = best.standing
+  wins_otherwise = (score, cost, not wins_tie) < (bar.score, bar.cost, true)
+  shortfall =
+    try Shortfall.if_it_beats(plan, bar.shortfall, wins_otherwise, @unavoidable, edit @blame)
+  Candidate { plan, standing: Standing { shortfall, score, cost } }
 }
 
 // Whether `rest` with the site open is worth building, given the score that it would have.
@@ -132,9 +135,10 @@ fn Judge.could_win(self, rest: Plan, site: Size, score: Score, best: Candidate) 
   claim result or priorities.rank(rest.region, rest.depots + [site]) >= rank_of(best.plan)
 
   cost = rest.cost() + rest.region.sites[site].cost
-  (Shortfall {}, score, cost) < best.rank
-    and (Shortfall.at_best(rest.region, rest.depots + [site], @unavoidable), score, cost)
-      < best.rank
+  if (Standing { shortfall: Shortfall {}, score, cost }) >= best.standing { return false }
+
+  shortfall = Shortfall.at_best(rest.region, rest.depots + [site], @unavoidable)
+  Standing { shortfall, score, cost } < best.standing
 }
 
 fn Candidate.consider(edit self, take plan: Plan, edit judge: Judge) {
@@ -181,7 +185,7 @@ fn best_move(current: Plan, edit judge: Judge, old_plan: Plan) -> Plan? {
     try_exchanges(edit best, edit judge, current.closing(depot), current, openings, old_plan)
   }
 
-  if best.rank < start.rank { return best.plan }
+  if best.standing < start.standing { return best.plan }
 
   prove rank_of(best.plan) == rank_of(current)
   prove every depot in current.depots {
@@ -204,7 +208,7 @@ fn best_move(current: Plan, edit judge: Judge, old_plan: Plan) -> Plan? {
     try_split(edit best, edit judge, current.closing(depot), current, openings, old_plan)
   }
 
-  if best.rank < start.rank { best.plan } else { none }
+  if best.standing < start.standing { best.plan } else { none }
 }
 
 // A closed site, and the score that the current plan would have if it opened as well.

@@ -3,12 +3,13 @@ part proofs/shortfall
 
 import ./blame { Blame }
 import ./floor { Floor, Tally }
-import ./ledger { Lack, lacking }
+import ./ledger { Lack, LackRank, lacking }
 import ./plan { Plan }
 import ./priorities { SupplyRank, supply_rank }
 import ./region { Region }
 
-// Lower is better. These compare field by field, so this order is the charity's priorities.
+// The six priorities for supply, which come before a plan's Score and its cost. Lower is better,
+// and they compare field by field.
 pub data Shortfall {
   nothing: Toll = Toll {},     // the people who get no kit
   not_within: Toll = Toll {},  // and those who get none within the limit
@@ -26,12 +27,14 @@ pub Toll is Ordered
 // There's no shortfall unless the stock is being planned.
 pub spec fn shortfall_of(plan: Plan) -> SupplyRank { supply_rank(plan.region, plan.depots) }
 
-pub spec fn Shortfall.counts(self) -> SupplyRank { (@nothing.counts(), @not_within.counts()) }
+pub spec fn Shortfall.rank(self) -> SupplyRank {
+  SupplyRank { nothing: @nothing.rank(), not_within: @not_within.rank() }
+}
 
-spec fn Toll.counts(self) -> (Int, Int, Int) { (@worst, @usual, @extra) }
+spec fn Toll.rank(self) -> LackRank { LackRank { worst: @worst, usual: @usual, extra: @extra } }
 
 pub fn Shortfall.of(plan: Plan) -> Shortfall {
-  claim result.counts() == shortfall_of(plan)
+  claim result.rank() == shortfall_of(plan)
 
   if not plan.region.plans_stock { return Shortfall {} }
   Shortfall.at_least(Floor.exact(plan.region, plan.depots), plan.region, plan.depots)
@@ -40,7 +43,7 @@ pub fn Shortfall.of(plan: Plan) -> Shortfall {
 // The least shortfall that the depots could have, going by what's quick to tell.
 pub fn Shortfall.at_best(region: Region, depots: [Size], unavoidable: Floor) -> Shortfall {
   proved require region.are_different_sites(depots) and unavoidable.is_for_any_plan(region)
-  claim result.counts() <= supply_rank(region, depots)
+  claim result.rank() <= supply_rank(region, depots)
 
   if not region.plans_stock { return Shortfall {} }
   Shortfall.at_least(Floor.quick(region, depots, unavoidable), region, depots)
@@ -56,9 +59,9 @@ pub fn Shortfall.if_it_beats(
   edit blame: Blame,
 ) -> Shortfall? {
   proved require unavoidable.is_for_any_plan(plan.region)
-  claim if result is some(found) { found.counts() == shortfall_of(plan) }
+  claim if result is some(found) { found.rank() == shortfall_of(plan) }
   claim (result is not none)
-    == (shortfall_of(plan) < bar.counts() or (wins_tie and shortfall_of(plan) == bar.counts()))
+    == (shortfall_of(plan) < bar.rank() or (wins_tie and shortfall_of(plan) == bar.rank()))
 
   region = plan.region
   var least = Shortfall {}
@@ -72,7 +75,7 @@ pub fn Shortfall.if_it_beats(
   for at, lost in situations {
     invariant every tried in situations[..at] { floor.is_exact(region, plan.depots, tried) }
     invariant least.beats(bar, wins_tie)
-    invariant if at == situations.size { least.counts() == shortfall_of(plan) }
+    invariant if at == situations.size { least.rank() == shortfall_of(plan) }
 
     floor.work_out(region, plan.depots, lost)
     least = Shortfall.at_least(floor, region, plan.depots)
@@ -92,10 +95,10 @@ fn Shortfall.beats(self, bar: Shortfall, wins_tie: Bool) -> Bool {
 // The least shortfall that the floor allows, which is the true one once all of it is worked out.
 fn Shortfall.at_least(floor: Floor, region: Region, depots: [Size]) -> Shortfall {
   proved require region.plans_stock and floor.is_for(region, depots)
-  claim result.counts() <= supply_rank(region, depots)
+  claim result.rank() <= supply_rank(region, depots)
   claim if floor.is_exact(region, depots, none)
       and every depot in depots { floor.is_exact(region, depots, depot) } {
-    result.counts() == supply_rank(region, depots)
+    result.rank() == supply_rank(region, depots)
   }
 
   nothing = Toll.of(floor.nothing, depots)

@@ -37,8 +37,8 @@ proof fn order_is_ignored(region: Region, one: [Size], other: [Size]) {
   prove is_permutation(one, other)
 
   priorities.exposed_is_total(region, one)
-  ledger.toll_ignores_order(region, one, other, :nothing)
-  ledger.toll_ignores_order(region, one, other, :not_within)  // Both lacks are in the rank.
+  ledger.lack_rank_ignores_order(region, one, other, :nothing)
+  ledger.lack_rank_ignores_order(region, one, other, :not_within)  // Both lacks are in the rank.
   prove every measure: Measure { total(region, one, measure) == total(region, other, measure) } by {
     prove every village in 0..region.villages.size {
       share(region, one, village, measure) == share(region, other, village, measure)

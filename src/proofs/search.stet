@@ -1,17 +1,17 @@
 // What the search's proofs need, apart from the claims that its callers rely on.
 part of search
 
-spec fn as_rank(supply: Shortfall, score: Score, cost: Money) -> Rank {
-  (
-    supply.counts(),
-    score.part(:exposed),
-    score.part(:out_of_reach),
-    score.part(:no_primary),
-    score.part(:primary_time),
-    score.part(:no_backup),
-    score.part(:backup_time),
-    cost.units,
-  )
+spec fn Standing.rank(self) -> Rank {
+  Rank {
+    supply: @shortfall.rank(),
+    exposed: @score.part(:exposed),
+    out_of_reach: @score.part(:out_of_reach),
+    no_primary: @score.part(:no_primary),
+    primary_time: @score.part(:primary_time),
+    no_backup: @score.part(:no_backup),
+    backup_time: @score.part(:backup_time),
+    cost: @cost.units,
+  }
 }
 
 spec fn Opening.is_for(self, current: Plan) -> Bool {

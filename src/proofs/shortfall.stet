@@ -12,10 +12,10 @@ spec fn Toll.sums_up(self, tally: Tally, depots: [Size]) -> Bool {
 // A floor's extra may be too high, but only if its usual count is too low, and that outweighs it.
 proof fn toll_is_no_higher(region: Region, depots: [Size], lack: Lack, tally: Tally, toll: Toll) {
   require tally.is_floor(region, depots, lack), toll.sums_up(tally, depots)
-  claim toll.counts() <= ledger.toll(region, depots, lack)
+  claim toll.rank() <= ledger.lack_rank(region, depots, lack)
   claim if tally.usual == lacking(region, depots, none, lack)
       and every depot in depots { tally.count(depot) == lacking(region, depots, depot, lack) } {
-    toll.counts() == ledger.toll(region, depots, lack)
+    toll.rank() == ledger.lack_rank(region, depots, lack)
   }
 
   prove every depot in depots {
