@@ -311,7 +311,7 @@ If one of these checks fails, no plan is printed.
 | What | How | Where |
 |-|-|-|
 | Reading the files, and refusing bad ones, and numbers such as 4.000 | Hand-made cases | src/reading.tests, src/survey.tests, src/command/input.tests |
-| That names which look the same are one place, that a slip on one road gets a warning, and that one in capitals is refused | On 150 drawn regions | src/name.tests, src/survey.tests, test/spellings.py |
+| That spacing, invisible marks and how an accent is typed never make another place, that a slip on one road gets a warning, and that one in capitals is refused | On 150 drawn regions | src/name.tests, src/survey.tests, test/spellings.py |
 | That each row that spans lines gets one warning, with the right lines | Drawn notes and blank lines in all three lists, and drawn names against Python's reader | src/command/warnings.tests, test/spellings.py |
 | The exit codes, as when Python raises an exception or is killed | Hand-made cases | src/command/failures.tests, test/run.sh, test/killed_python.py |
 | That Python's times are the quickest routes, and that it adds the site that helps most | Against a plain model, on 5,000 drawn networks with junctions, islands, repeated roads and roads of no minutes | test/legacy.py |

@@ -156,10 +156,6 @@ fn Candidate.consider(edit self, take plan: Plan, edit judge: Judge) {
 fn best_move(current: Plan, edit judge: Judge, old_plan: Plan) -> Plan? {
   proved require is_allowed(current, old_plan) and judge.is_for(old_plan)
   claim if result is some(next) { is_allowed(next, old_plan) }
-  claim if result is some(next) and not current.region.plans_stock {
-    next.people_exposed() <= current.people_exposed()
-  }
-
   claim if result is some(next) { rank_of(next) < rank_of(current) }
   claim if result is none { is_local_best(current, old_plan) }
 

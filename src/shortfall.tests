@@ -30,10 +30,10 @@ test "giving up early only rules out the plans that don't beat the bar" (
   unavoidable = Floor.unavoidable(region)
   var blame = Blame.new(region.sites.size)
   for plan in plans {
-    worst = Shortfall.of(plan)
-    is_better = if wins_tie { worst <= bar } else { worst < bar }
+    shortfall = Shortfall.of(plan)
+    is_better = if wins_tie { shortfall <= bar } else { shortfall < bar }
     expect Shortfall.if_it_beats(plan, bar, wins_tie, unavoidable, edit blame)
-      == if is_better { worst } else { none }
+      == if is_better { shortfall } else { none }
   }
 }
 

@@ -54,9 +54,9 @@ def joined_row_warnings():
                 yield f"depots: warning: {name}: quotation marks join {lines} into one row\n"
 
 
-def check_lookalikes(rng, region):
-    """Each mention of a name is written another way that looks the same. Nothing may change, except
-    that a row with a line break in a name gets its warning.
+def check_respellings(rng, region):
+    """Each mention of a name gets other spaces, invisible marks or ways of typing its accents. Nothing
+    may change, except that a row with a line break in a name gets its warning.
     """
     pasted = region._replace(
         villages=[respelled(rng, name) for name in region.villages],
@@ -101,7 +101,7 @@ for seed in range(150):
     rng = random.Random(seed)
     region = model.draw_region(rng)
     try:
-        check_lookalikes(rng, region)
+        check_respellings(rng, region)
         if region.roads:
             check_slip(rng, region)
             check_capitals(rng, region)
