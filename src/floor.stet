@@ -1,17 +1,12 @@
 // What's known so far of how many people a plan leaves without, in each of its situations.
-import ./island
+import ./headcount { Headcount }
 import ./ledger { Lack, lacking }
+import ./missing_kits
 import ./region { Region }
 import ./supply { Supply }
 
 // No count is above the true one, so a plan that looks bad by these is at least that bad.
-pub data Floor { nothing: Tally, not_within: Tally }
-
-// Counts the people who go without.
-pub data Tally {
-  usual: Int,         // with no depot lost
-  losses: List<Int>,  // with each site lost, though only the plan's depots matter
-}
+pub data Floor { nothing: Headcount, not_within: Headcount }
 
 pub spec fn Floor.is_for(self, region: Region, depots: [Size]) -> Bool {
   @nothing.is_floor(region, depots, :nothing) and @not_within.is_floor(region, depots, :not_within)
@@ -30,18 +25,9 @@ pub spec fn Floor.is_exact(self, region: Region, depots: [Size], lost: Size?) ->
     and @not_within.count(lost) == lacking(region, depots, lost, :not_within)
 }
 
-pub spec fn Tally.count(self, lost: Size?) -> Int {
-  if lost is some(site) { @losses.get(site) else 0 } else { @usual }
-}
-
-pub spec fn Tally.is_floor(self, region: Region, depots: [Size], lack: Lack) -> Bool {
-  @usual <= lacking(region, depots, none, lack)
-    and every depot in depots { @count(depot) <= lacking(region, depots, depot, lack) }
-}
-
 fn Floor.zero(region: Region) -> Floor {
-  tally = Tally { usual: 0, losses: List.filled(region.sites.size, 0) }
-  Floor { nothing: tally, not_within: tally }
+  headcount = Headcount { usual: 0, losses: List.filled(region.sites.size, 0) }
+  Floor { nothing: headcount, not_within: headcount }
 }
 
 // Hands out the kits in one situation, and keeps its true counts.
@@ -55,14 +41,6 @@ pub fn Floor.work_out(edit self, region: Region, depots: [Size], lost: Size?) {
   supply = Supply.of(region, depots, lost)
   @nothing.set(lost, supply.nothing)
   @not_within.set(lost, supply.beyond + supply.nothing)
-}
-
-pub fn Tally.get(self, lost: Size?) -> Int {
-  if lost is some(site) { @losses[site] } else { @usual }
-}
-
-fn Tally.set(edit self, lost: Size?, people: Int) {
-  if lost is some(site) { @losses[site] = people } else { @usual = people }
 }
 
 pub fn Floor.exact(region: Region, depots: [Size]) -> Floor {
@@ -97,7 +75,7 @@ pub fn Floor.quick(region: Region, depots: [Size], unavoidable: Floor) -> Floor 
   proved require region.are_different_sites(depots)
   claim result.is_for(region, depots)
 
-  nothing = island.short_of_kits(region, depots)
+  nothing = missing_kits.people_without(region, depots)
   var not_within = copy unavoidable.not_within
   proof both_are_floors(region, depots, unavoidable)
   not_within.usual = max(not_within.usual, nothing.usual)

@@ -2,9 +2,6 @@
 part proofs/island
 
 import ./delivery { Delivery }
-import ./floor { Tally }
-import ./ledger { full_depots, lacking, replay }
-import ./region { Region }
 import ./survey { Village }
 
 pub data Islands {
@@ -50,41 +47,4 @@ pub fn Islands.new(villages: [Village], sites: Size, deliveries: [Delivery]) -> 
   for at, village in villages { people[of_village[at]] += village.population }
 
   Islands { of_village, of_site, people }
-}
-
-// Counts the people whose island has too few kits for them, without handing any out. If the times
-// come from roads, those are all of the people with nothing.
-pub fn short_of_kits(region: Region, depots: [Size]) -> Tally {
-  proved require region.are_different_sites(depots)
-  claim result.losses.size == region.sites.size
-  claim result.usual <= lacking(region, depots, none, :nothing)
-  claim every site, people in result.losses { people <= lacking(region, depots, site, :nothing) }
-
-  // The kits that each island lacks, which is negative if it has some to spare.
-  var missing = region.islands.people.map(people => i128(people))
-  proof all_are_missing(region)
-  for at, depot in depots {
-    invariant are_missing(exact(missing), region, full_depots(region, depots[..at], none))
-
-    proof site_changes(
-      exact(missing),
-      region,
-      full_depots(region, depots[..at], none),
-      full_depots(region, depots[..at + 1], none),
-      depot,
-    )
-    missing[region.islands.of_site[depot]] -= region.room(depot)
-  }
-
-  usual = missing.sum(kits => max(kits, 0))
-  proof missing_kits_are_missed(exact(missing), region, depots, none)
-
-  var losses = List.filled(region.sites.size, 0)
-  for depot in depots {
-    before = missing[region.islands.of_site[depot]]
-    proof lost_kits_are_missed(exact(missing), region, depots, depot)
-    losses[depot] = Int(usual - max(before, 0) + max(before + region.room(depot), 0))
-  }
-
-  Tally { usual: Int(usual), losses }
 }

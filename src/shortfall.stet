@@ -2,7 +2,8 @@
 part proofs/shortfall
 
 import ./blame { Blame }
-import ./floor { Floor, Tally }
+import ./floor { Floor }
+import ./headcount { Headcount }
 import ./ledger { Lack, LackRank, lacking }
 import ./plan { Plan }
 import ./priorities { SupplyRank, supply_rank }
@@ -11,18 +12,19 @@ import ./region { Region }
 // The six priorities for supply, which come before a plan's Score and its cost. Lower is better,
 // and they compare field by field.
 pub data Shortfall {
-  nothing: Toll = Toll {},     // the people who get no kit
-  not_within: Toll = Toll {},  // and those who get none within the limit
+  nothing: Severity = Severity {},     // the people who get no kit
+  not_within: Severity = Severity {},  // and those who get none within the limit
 }
 
-pub data Toll {
+// The three priorities that sum up a Headcount.
+pub data Severity {
   worst: Int = 0,   // in the worst situation
   usual: Int = 0,   // with no depot lost
   extra: i128 = 0,  // how many more than usual when a depot is lost, added up over the depots
 }
 
 pub Shortfall is Ordered
-pub Toll is Ordered
+pub Severity is Ordered
 
 // There's no shortfall unless the stock is being planned.
 pub spec fn shortfall_of(plan: Plan) -> SupplyRank { supply_rank(plan.region, plan.depots) }
@@ -31,7 +33,7 @@ pub spec fn Shortfall.rank(self) -> SupplyRank {
   SupplyRank { nothing: @nothing.rank(), not_within: @not_within.rank() }
 }
 
-spec fn Toll.rank(self) -> LackRank { LackRank { worst: @worst, usual: @usual, extra: @extra } }
+spec fn Severity.rank(self) -> LackRank { LackRank { worst: @worst, usual: @usual, extra: @extra } }
 
 pub fn Shortfall.of(plan: Plan) -> Shortfall {
   claim result.rank() == shortfall_of(plan)
@@ -101,23 +103,23 @@ fn Shortfall.at_least(floor: Floor, region: Region, depots: [Size]) -> Shortfall
     result.rank() == supply_rank(region, depots)
   }
 
-  nothing = Toll.of(floor.nothing, depots)
-  not_within = Toll.of(floor.not_within, depots)
-  proof toll_is_no_higher(region, depots, :nothing, floor.nothing, nothing)
-  proof toll_is_no_higher(region, depots, :not_within, floor.not_within, not_within)
+  nothing = Severity.of(floor.nothing, depots)
+  not_within = Severity.of(floor.not_within, depots)
+  proof severity_is_no_higher(region, depots, :nothing, floor.nothing, nothing)
+  proof severity_is_no_higher(region, depots, :not_within, floor.not_within, not_within)
   Shortfall { nothing, not_within }
 }
 
 // A loss never helps, so one that hasn't been worked out leaves at least the usual number without.
-fn Toll.of(tally: Tally, depots: [Size]) -> Toll {
-  claim result.sums_up(tally, depots)
+fn Severity.of(headcount: Headcount, depots: [Size]) -> Severity {
+  claim result.sums_up(headcount, depots)
 
-  var toll = Toll { worst: tally.usual, usual: tally.usual }
+  var severity = Severity { worst: headcount.usual, usual: headcount.usual }
   for depot in depots {
-    people = max(tally.losses[depot], tally.usual)
-    toll.worst = max(toll.worst, people)
-    toll.extra += people - tally.usual
+    people = max(headcount.losses[depot], headcount.usual)
+    severity.worst = max(severity.worst, people)
+    severity.extra += people - headcount.usual
   }
 
-  toll
+  severity
 }

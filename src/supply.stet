@@ -1,6 +1,6 @@
 // Who gets a kit in one situation: with no depot lost, or with one.
-import ./island
 import ./ledger { Ledger, full_depots, outcome, replay }
+import ./missing_kits
 import ./region { Region }
 
 // The first three fields count people.
@@ -45,7 +45,7 @@ pub fn Supply.of(region: Region, depots: [Size], lost: Size?) -> Supply {
   }
 
   proof ledger.nothing_is_lost(region, kits, region.deliveries.size)
-  hand_out(region, kits, hopeless: island.short_of_kits(region, depots).get(lost))
+  hand_out(region, kits, hopeless: missing_kits.people_without(region, depots).get(lost))
 }
 
 // Makes the region's deliveries in order, when each site starts with that many kits. It's known

@@ -6,7 +6,7 @@ test "kits to spare on one island don't make up for too few on another" {
   plain =
     samples.region([10, 20, 7], [[5, none, none], [none, 5, none], [none, 9, none]], budget: 3)
   region = samples.with_capacities(plain, [none, 15, 1])
-  expect short_of_kits(region, [0, 1, 2]) == Tally { usual: 11, losses: [21, 26, 12] }
+  expect people_without(region, [0, 1, 2]) == Headcount { usual: 11, losses: [21, 26, 12] }
 }
 
 test "if each site reaches all of its island, that counts everyone with nothing" (seed: u32) {
@@ -14,6 +14,6 @@ test "if each site reaches all of its island, that counts everyone with nothing"
   var rng = random.new(seed)
   depots = try rng.choice(every_set_of_sites(region))
   for lost in model_situations(depots) {
-    expect short_of_kits(region, depots).get(lost) == model_supply(region, depots, lost).nothing
+    expect people_without(region, depots).get(lost) == model_supply(region, depots, lost).nothing
   }
 }
