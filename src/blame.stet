@@ -13,12 +13,9 @@ pub fn Blame.add(edit self, lost: Size?) {
   @latest[@position(lost)] = @ruled_out
 }
 
-// Returns the depot that's lost in each situation.
-pub fn Blame.likeliest_first(self, depots: [Size]) -> List<Size?> {
-  claim result.has(none) and every depot in depots { result.has(depot) }
+pub fn Blame.likeliest_first(self, situations: [Size?]) -> List<Size?> {
+  claim result.size == situations.size and every lost in situations { result.has(lost) }
 
-  var situations: List<Size?> = [none]
-  for depot in depots { situations.push(depot) }
   situations.sorted_by(lost => -@latest[@position(lost)])
 }
 

@@ -16,6 +16,10 @@ pub spec fn Headcount.is_floor(self, region: Region, depots: [Size], lack: Lack)
     and every depot in depots { @count(depot) <= lacking(region, depots, depot, lack) }
 }
 
+pub spec fn Headcount.is_zero(self) -> Bool {
+  @usual == 0 and every people in @losses { people == 0 }
+}
+
 pub fn Headcount.get(self, lost: Size?) -> Int {
   if lost is some(site) { @losses[site] } else { @usual }
 }

@@ -91,21 +91,21 @@ pub fn Candidate.new(take plan: Plan) -> Candidate {
 }
 
 // Compares plans with the best so far.
-pub type Judge { pub readonly most_exposed: Int, unavoidable: Floor, blame: Blame }
+pub type Judge { pub readonly most_exposed: Int, floor: Floor, blame: Blame }
 
 pub fn Judge.new(old_plan: Plan) -> Judge {
   claim result.is_for(old_plan)
 
-  unavoidable = Floor.unavoidable(old_plan.region)
+  floor = Floor.new(old_plan.region)
   blame = Blame.new(old_plan.region.sites.size)
-  Judge { most_exposed: Score.of_plan(old_plan).exposed, unavoidable, blame }
+  Judge { most_exposed: Score.of_plan(old_plan).exposed, floor, blame }
 }
 
 pub spec fn Judge.is_for(self, old_plan: Plan) -> Bool {
   @most_exposed == old_plan.people_exposed() and @knows(old_plan.region)
 }
 
-pub spec fn Judge.knows(self, region: Region) -> Bool { @unavoidable.is_for_any_plan(region) }
+pub spec fn Judge.knows(self, region: Region) -> Bool { @floor.is_for(region) }
 
 // Returns the plan if it's better than `best`, and exposes no more people than the old plan does.
 pub fn Judge.weigh(edit self, take plan: Plan, best: Candidate, wins_tie: Bool) -> Candidate? {
@@ -123,8 +123,7 @@ pub fn Judge.weigh(edit self, take plan: Plan, best: Candidate, wins_tie: Bool) 
   cost = plan.cost()
   bar = best.standing
   wins_otherwise = (score, cost, not wins_tie) < (bar.score, bar.cost, true)
-  shortfall =
-    try Shortfall.if_it_beats(plan, bar.shortfall, wins_otherwise, @unavoidable, edit @blame)
+  shortfall = try Shortfall.if_it_beats(plan, bar.shortfall, wins_otherwise, @floor, edit @blame)
   Candidate { plan, standing: Standing { shortfall, score, cost } }
 }
 
@@ -137,7 +136,7 @@ fn Judge.could_win(self, rest: Plan, site: Size, score: Score, best: Candidate) 
   cost = rest.cost() + rest.region.sites[site].cost
   if (Standing { shortfall: Shortfall {}, score, cost }) >= best.standing { return false }
 
-  shortfall = Shortfall.at_best(rest.region, rest.depots + [site], @unavoidable)
+  shortfall = Shortfall.at_best(rest.region, rest.depots + [site], @floor)
   Standing { shortfall, score, cost } < best.standing
 }
 

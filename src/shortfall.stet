@@ -8,6 +8,7 @@ import ./ledger { Lack, LackRank, lacking }
 import ./plan { Plan }
 import ./priorities { SupplyRank, supply_rank }
 import ./region { Region }
+import ./unsupplied { Unsupplied }
 
 // The six priorities for supply, which come before a plan's Score and its cost. Lower is better,
 // and they compare field by field.
@@ -38,17 +39,15 @@ spec fn Severity.rank(self) -> LackRank { LackRank { worst: @worst, usual: @usua
 pub fn Shortfall.of(plan: Plan) -> Shortfall {
   claim result.rank() == shortfall_of(plan)
 
-  if not plan.region.plans_stock { return Shortfall {} }
-  Shortfall.at_least(Floor.exact(plan.region, plan.depots), plan.region, plan.depots)
+  Shortfall.from_counts(Unsupplied.of(plan.region, plan.depots), plan.region, plan.depots)
 }
 
 // The least shortfall that the depots could have, going by what's quick to tell.
-pub fn Shortfall.at_best(region: Region, depots: [Size], unavoidable: Floor) -> Shortfall {
-  proved require region.are_different_sites(depots) and unavoidable.is_for_any_plan(region)
+pub fn Shortfall.at_best(region: Region, depots: [Size], floor: Floor) -> Shortfall {
+  proved require region.are_different_sites(depots) and floor.is_for(region)
   claim result.rank() <= supply_rank(region, depots)
 
-  if not region.plans_stock { return Shortfall {} }
-  Shortfall.at_least(Floor.quick(region, depots, unavoidable), region, depots)
+  Shortfall.from_counts(floor.under(region, depots), region, depots)
 }
 
 // Returns the plan's shortfall, or none as soon as enough situations show that it doesn't beat the
@@ -57,10 +56,10 @@ pub fn Shortfall.if_it_beats(
   plan: Plan,
   bar: Shortfall,
   wins_tie: Bool,
-  unavoidable: Floor,
+  floor: Floor,
   edit blame: Blame,
 ) -> Shortfall? {
-  proved require unavoidable.is_for_any_plan(plan.region)
+  proved require floor.is_for(plan.region)
   claim if result is some(found) { found.rank() == shortfall_of(plan) }
   claim (result is not none)
     == (shortfall_of(plan) < bar.rank() or (wins_tie and shortfall_of(plan) == bar.rank()))
@@ -68,19 +67,18 @@ pub fn Shortfall.if_it_beats(
   region = plan.region
   var least = Shortfall {}
   if not least.beats(bar, wins_tie) { return none }
-  if not region.plans_stock { return least }
 
-  var floor = Floor.quick(region, plan.depots, unavoidable)
-  if not Shortfall.at_least(floor, region, plan.depots).beats(bar, wins_tie) { return none }
+  var counts = floor.under(region, plan.depots)
+  if not Shortfall.from_counts(counts, region, plan.depots).beats(bar, wins_tie) { return none }
 
-  situations = blame.likeliest_first(plan.depots)
+  situations = blame.likeliest_first(unsupplied.situations(region, plan.depots))
   for at, lost in situations {
-    invariant every tried in situations[..at] { floor.is_exact(region, plan.depots, tried) }
+    invariant every tried in situations[..at] { counts.is_exact(region, plan.depots, tried) }
     invariant least.beats(bar, wins_tie)
     invariant if at == situations.size { least.rank() == shortfall_of(plan) }
 
-    floor.work_out(region, plan.depots, lost)
-    least = Shortfall.at_least(floor, region, plan.depots)
+    counts.work_out(region, plan.depots, lost)
+    least = Shortfall.from_counts(counts, region, plan.depots)
     if not least.beats(bar, wins_tie) {
       blame.add(lost)
       return none
@@ -94,19 +92,16 @@ fn Shortfall.beats(self, bar: Shortfall, wins_tie: Bool) -> Bool {
   self < bar or (wins_tie and self == bar)
 }
 
-// The least shortfall that the floor allows, which is the true one once all of it is worked out.
-fn Shortfall.at_least(floor: Floor, region: Region, depots: [Size]) -> Shortfall {
-  proved require region.plans_stock and floor.is_for(region, depots)
+// True counts give the true shortfall, and a floor gives one that's no higher.
+fn Shortfall.from_counts(counts: Unsupplied, region: Region, depots: [Size]) -> Shortfall {
+  proved require counts.is_floor(region, depots)
   claim result.rank() <= supply_rank(region, depots)
-  claim if floor.is_exact(region, depots, none)
-      and every depot in depots { floor.is_exact(region, depots, depot) } {
-    result.rank() == supply_rank(region, depots)
-  }
+  claim if counts.is_complete(region, depots) { result.rank() == supply_rank(region, depots) }
 
-  nothing = Severity.of(floor.nothing, depots)
-  not_within = Severity.of(floor.not_within, depots)
-  proof severity_is_no_higher(region, depots, :nothing, floor.nothing, nothing)
-  proof severity_is_no_higher(region, depots, :not_within, floor.not_within, not_within)
+  nothing = Severity.of(counts.nothing, depots)
+  not_within = Severity.of(counts.not_within, depots)
+  proof severity_is_no_higher(region, depots, :nothing, counts.nothing, nothing)
+  proof severity_is_no_higher(region, depots, :not_within, counts.not_within, not_within)
   Shortfall { nothing, not_within }
 }
 

@@ -27,12 +27,12 @@ test "giving up early only rules out the plans that don't beat the bar" (
   plans = every_set_of_sites(region).map(depots => Plan.new(region, depots))
   bar = Shortfall.of(try rng.choice(plans))
 
-  unavoidable = Floor.unavoidable(region)
+  floor = Floor.new(region)
   var blame = Blame.new(region.sites.size)
   for plan in plans {
     shortfall = Shortfall.of(plan)
     is_better = if wins_tie { shortfall <= bar } else { shortfall < bar }
-    expect Shortfall.if_it_beats(plan, bar, wins_tie, unavoidable, edit blame)
+    expect Shortfall.if_it_beats(plan, bar, wins_tie, floor, edit blame)
       == if is_better { shortfall } else { none }
   }
 }
@@ -42,7 +42,7 @@ test "no plan does better than it could at best" (seed: u32) {
   for plain in [samples.random_region(seed), samples.region_with_islands(seed)] {
     region = samples.with_random_capacities(plain, seed)
     depots = try rng.choice(every_set_of_sites(region))
-    expect Shortfall.at_best(region, depots, Floor.unavoidable(region))
+    expect Shortfall.at_best(region, depots, Floor.new(region))
       <= Shortfall.of(Plan.new(region, depots))
   }
 }
