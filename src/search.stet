@@ -1,12 +1,11 @@
 // Improves on the old plan by exchanging open and closed sites.
 part proofs/search
 
-import ./blame { Blame }
-import ./floor { Floor }
 import ./plan { Plan }
 import ./priorities { Measure, Rank, rank_of, share }
 import ./region { Region }
 import ./score { Score, share_is_scored }
+import ./screen { Bar, Screen }
 import ./shortfall { Shortfall }
 import ./survey { Money }
 
@@ -80,6 +79,12 @@ pub spec fn is_partial(plan: Plan, old_plan: Plan) -> Bool {
 pub data Standing { shortfall: Shortfall, score: Score, cost: Money }
 pub Standing is Ordered
 
+// What the supply of a plan with that score and cost has to beat. Supply takes the longest to work
+// out, so what would settle a tie in it is compared first.
+fn Standing.bar_for(self, score: Score, cost: Money, wins_tie: Bool) -> Bar {
+  Bar { shortfall: @shortfall, allows_tie: (score, cost, not wins_tie) < (@score, @cost, true) }
+}
+
 pub type Candidate { pub readonly plan: Plan, pub readonly standing: Standing }
   claim @standing.score.exposed == @plan.people_exposed()
   claim @standing.rank() == rank_of(@plan)
@@ -91,21 +96,19 @@ pub fn Candidate.new(take plan: Plan) -> Candidate {
 }
 
 // Compares plans with the best so far.
-pub type Judge { pub readonly most_exposed: Int, floor: Floor, blame: Blame }
+pub type Judge { pub readonly most_exposed: Int, screen: Screen }
 
 pub fn Judge.new(old_plan: Plan) -> Judge {
   claim result.is_for(old_plan)
 
-  floor = Floor.new(old_plan.region)
-  blame = Blame.new(old_plan.region.sites.size)
-  Judge { most_exposed: Score.of_plan(old_plan).exposed, floor, blame }
+  Judge { most_exposed: Score.of_plan(old_plan).exposed, screen: Screen.new(old_plan.region) }
 }
 
 pub spec fn Judge.is_for(self, old_plan: Plan) -> Bool {
   @most_exposed == old_plan.people_exposed() and @knows(old_plan.region)
 }
 
-pub spec fn Judge.knows(self, region: Region) -> Bool { @floor.is_for(region) }
+pub spec fn Judge.knows(self, region: Region) -> Bool { @screen.is_for(region) }
 
 // Returns the plan if it's better than `best`, and exposes no more people than the old plan does.
 pub fn Judge.weigh(edit self, take plan: Plan, best: Candidate, wins_tie: Bool) -> Candidate? {
@@ -119,11 +122,8 @@ pub fn Judge.weigh(edit self, take plan: Plan, best: Candidate, wins_tie: Bool) 
   score = Score.of_plan(plan)
   if score.exposed > @most_exposed { return none }
 
-  // Supply takes the longest to work out, so what would settle a tie in it is compared first.
   cost = plan.cost()
-  bar = best.standing
-  wins_otherwise = (score, cost, not wins_tie) < (bar.score, bar.cost, true)
-  shortfall = try Shortfall.if_it_beats(plan, bar.shortfall, wins_otherwise, @floor, edit @blame)
+  shortfall = try @screen.shortfall_if_clear(plan, best.standing.bar_for(score, cost, wins_tie))
   Candidate { plan, standing: Standing { shortfall, score, cost } }
 }
 
@@ -134,10 +134,8 @@ fn Judge.could_win(self, rest: Plan, site: Size, score: Score, best: Candidate) 
   claim result or priorities.rank(rest.region, rest.depots + [site]) >= rank_of(best.plan)
 
   cost = rest.cost() + rest.region.sites[site].cost
-  if (Standing { shortfall: Shortfall {}, score, cost }) >= best.standing { return false }
-
-  shortfall = Shortfall.at_best(rest.region, rest.depots + [site], @floor)
-  Standing { shortfall, score, cost } < best.standing
+  bar = best.standing.bar_for(score, cost, wins_tie: false)
+  bar.can_be_cleared() and bar.is_cleared_by(@screen.lower_bound(rest.region, rest.depots + [site]))
 }
 
 fn Candidate.consider(edit self, take plan: Plan, edit judge: Judge) {

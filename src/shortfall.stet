@@ -1,8 +1,6 @@
 // How badly a plan supplies people.
 part proofs/shortfall
 
-import ./blame { Blame }
-import ./floor { Floor }
 import ./headcount { Headcount }
 import ./ledger { Lack, LackRank, lacking }
 import ./plan { Plan }
@@ -42,58 +40,8 @@ pub fn Shortfall.of(plan: Plan) -> Shortfall {
   Shortfall.from_counts(Unsupplied.of(plan.region, plan.depots), plan.region, plan.depots)
 }
 
-// The least shortfall that the depots could have, going by what's quick to tell.
-pub fn Shortfall.at_best(region: Region, depots: [Size], floor: Floor) -> Shortfall {
-  proved require region.are_different_sites(depots) and floor.is_for(region)
-  claim result.rank() <= supply_rank(region, depots)
-
-  Shortfall.from_counts(floor.under(region, depots), region, depots)
-}
-
-// Returns the plan's shortfall, or none as soon as enough situations show that it doesn't beat the
-// bar.
-pub fn Shortfall.if_it_beats(
-  plan: Plan,
-  bar: Shortfall,
-  wins_tie: Bool,
-  floor: Floor,
-  edit blame: Blame,
-) -> Shortfall? {
-  proved require floor.is_for(plan.region)
-  claim if result is some(found) { found.rank() == shortfall_of(plan) }
-  claim (result is not none)
-    == (shortfall_of(plan) < bar.rank() or (wins_tie and shortfall_of(plan) == bar.rank()))
-
-  region = plan.region
-  var least = Shortfall {}
-  if not least.beats(bar, wins_tie) { return none }
-
-  var counts = floor.under(region, plan.depots)
-  if not Shortfall.from_counts(counts, region, plan.depots).beats(bar, wins_tie) { return none }
-
-  situations = blame.likeliest_first(unsupplied.situations(region, plan.depots))
-  for at, lost in situations {
-    invariant every tried in situations[..at] { counts.is_exact(region, plan.depots, tried) }
-    invariant least.beats(bar, wins_tie)
-    invariant if at == situations.size { least.rank() == shortfall_of(plan) }
-
-    counts.work_out(region, plan.depots, lost)
-    least = Shortfall.from_counts(counts, region, plan.depots)
-    if not least.beats(bar, wins_tie) {
-      blame.add(lost)
-      return none
-    }
-  }
-
-  least
-}
-
-fn Shortfall.beats(self, bar: Shortfall, wins_tie: Bool) -> Bool {
-  self < bar or (wins_tie and self == bar)
-}
-
 // True counts give the true shortfall, and a floor gives one that's no higher.
-fn Shortfall.from_counts(counts: Unsupplied, region: Region, depots: [Size]) -> Shortfall {
+pub fn Shortfall.from_counts(counts: Unsupplied, region: Region, depots: [Size]) -> Shortfall {
   proved require counts.is_floor(region, depots)
   claim result.rank() <= supply_rank(region, depots)
   claim if counts.is_complete(region, depots) { result.rank() == supply_rank(region, depots) }
