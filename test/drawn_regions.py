@@ -9,7 +9,9 @@ import sys
 sys.dont_write_bytecode = True
 
 import model
-from report_check import check_report, run_program
+from program import run_program
+from regions import draw_region, with_capacities
+from report_check import check_report
 
 COUNT = int(sys.argv[1]) if len(sys.argv) > 1 else 300
 
@@ -66,9 +68,9 @@ def check(region):
 changes = []  # for each region, whether each way of planning it changed the old plan
 for seed in range(COUNT):
     rng = random.Random(seed)
-    region = model.draw_region(rng)
+    region = draw_region(rng)
     regions = [region, with_21_uncommitted(region, cost=region.budget + 1)]
-    regions += [model.with_capacities(rng, plain) for plain in regions]
+    regions += [with_capacities(rng, plain) for plain in regions]
     try:
         changes.append([check(each) for each in regions])
     except Exception:

@@ -10,7 +10,8 @@ import time
 sys.dont_write_bytecode = True
 
 import model
-from report_check import run_timed
+from program import run_timed
+from regions import with_island, with_remote_village
 
 
 def draw_grid(width, budget):
@@ -42,12 +43,12 @@ def draw_grid(width, budget):
 def compare(plain, others):
     """Each of the others may add as much time again as the whole plain run takes."""
     start = time.monotonic()
-    _, usual = run_timed(plain, most_seconds=10)
+    usual = run_timed(plain, most_seconds=10).seconds
     whole_run = time.monotonic() - start  # Only this includes the old module's share.
     print(f"{len(plain.villages):,} villages: {usual:.1f} seconds")
     for title, region in others.items():
         print(f"  with {title}: ", end="", flush=True)
-        _, seconds = run_timed(region, most_seconds=usual + whole_run)
+        seconds = run_timed(region, most_seconds=usual + whole_run).seconds
         print(f"{seconds:.1f} seconds")
 
 
@@ -55,8 +56,8 @@ grid = draw_grid(50, budget=40)
 compare(
     grid,
     {
-        "an island": model.with_island(grid, 50),
-        "an island that has a site": model.with_island(grid, 50, [None]),
+        "an island": with_island(grid, 50),
+        "an island that has a site": with_island(grid, 50, [None]),
     },
 )
 
@@ -64,18 +65,16 @@ compare(
 grid = draw_grid(36, budget=25)
 archipelago = grid
 for at in range(12):
-    archipelago = model.with_island(archipelago, 50 + at, [[], [None], [10], [10, 20]][at % 4])
+    archipelago = with_island(archipelago, 50 + at, [[], [None], [10], [10, 20]][at % 4])
 
-with_pier = model.with_island(grid, 50, [None])
+with_pier = with_island(grid, 50, [None])
 compare(
     grid,
     {
-        "an island whose site is too small": model.with_island(grid, 50, [10]),
+        "an island whose site is too small": with_island(grid, 50, [10]),
         "an island whose site is too dear": with_pier._replace(costs=grid.costs + [10**6]),
-        "an island whose site is too far": model.with_island(grid, 50, [None], time=grid.limit + 1),
+        "an island whose site is too far": with_island(grid, 50, [None], time=grid.limit + 1),
         "twelve islands": archipelago,
-        "a village that's beyond the limit of every site": model.with_island(grid, 50)._replace(
-            villages=grid.villages + ["Peak"], roads=grid.roads + [("Peak", "v0_0", grid.limit + 1)]
-        ),
+        "a village that's beyond the limit of every site": with_remote_village(grid, 50),
     },
 )

@@ -9,7 +9,7 @@ import time
 sys.dont_write_bytecode = True
 
 import model
-from report_check import command_for
+from program import command_for
 
 # Python would take minutes over this: a line of 2,000 villages, with a free site in each.
 names = [f"v{at}" for at in range(2000)]

@@ -11,7 +11,8 @@ import sys
 sys.dont_write_bytecode = True
 
 import model
-from report_check import check_report, run_program
+from program import run_program
+from report_check import check_report
 
 WIDTH = int(sys.argv[1]) if len(sys.argv) > 1 else 50
 

@@ -10,6 +10,7 @@ sys.path.insert(0, str(Path(__file__).resolve().parent.parent / "legacy"))
 
 import model
 from depot_siting import choose_sites, travel_times
+from regions import draw_region
 
 
 class TravelTimes(unittest.TestCase):
@@ -49,7 +50,7 @@ class ChooseSites(unittest.TestCase):
 
 
 class AgainstTheModel(unittest.TestCase):
-    regions = [model.draw_region(random.Random(seed)) for seed in range(5000)]
+    regions = [draw_region(random.Random(seed)) for seed in range(5000)]
 
     def test_the_times_are_the_quickest_routes(self):
         for region in self.regions:

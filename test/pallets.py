@@ -10,7 +10,9 @@ import sys
 sys.dont_write_bytecode = True
 
 import model
-from report_check import check_report, run_program
+from program import run_program
+from regions import draw_region, with_capacities, with_pallet
+from report_check import check_report
 
 COUNT = int(sys.argv[1]) if len(sys.argv) > 1 else 300
 
@@ -52,7 +54,7 @@ def check(region):
 counts = []
 for seed in range(COUNT):
     rng = random.Random(seed)
-    region = model.with_pallet(rng, model.with_capacities(rng, model.draw_region(rng)))
+    region = with_pallet(rng, with_capacities(rng, draw_region(rng)))
     try:
         counts.append(check(region))
     except Exception:

@@ -1,68 +1,7 @@
-"""Runs the built program on a model.Region, and checks every cell of the report that it prints."""
-import csv
-import os
+"""Checks every cell of a printed report against the model."""
 import re
-import resource
-import subprocess
 
 import model
-
-
-def run_program(region):
-    """Returns what the program prints, and its warnings. It has to succeed."""
-    outcome = subprocess.run(command_for(region), capture_output=True, encoding="utf-8")
-    assert outcome.returncode == 0, outcome.stderr
-    return outcome.stdout, outcome.stderr
-
-
-def run_timed(region, most_seconds):
-    """Returns the report, and the processor's time for it. A run that takes too long is stopped."""
-
-    def seconds_used():
-        return os.times().children_user + os.times().children_system
-
-    def set_limit():
-        # Python's process gets the same limit, and may need longer than the program does.
-        resource.setrlimit(resource.RLIMIT_CPU, (round(most_seconds) + 30,) * 2)
-
-    command, start = command_for(region), seconds_used()
-    outcome = subprocess.run(command, capture_output=True, encoding="utf-8", preexec_fn=set_limit)
-    seconds = seconds_used() - start
-    assert seconds < most_seconds, f"it ran for {seconds:.1f} seconds, of {most_seconds:.1f} allowed"
-    assert outcome.returncode == 0, outcome.stderr
-    return outcome.stdout, seconds
-
-
-def command_for(region):
-    """Writes the region's three files, and returns the command line that plans it."""
-    sites = [
-        (name, decimal(cost), "yes" if site in region.committed else "no")
-        for site, (name, cost) in enumerate(zip(region.sites, region.costs))
-    ]
-    roads = [(start, end, decimal(time)) for start, end, time in region.roads]
-    command = [os.environ["PROGRAM"]]
-    command += ["--budget", decimal(region.budget), "--limit", decimal(region.limit)]
-    command += write_csv("villages", ["name", "population"], zip(region.villages, region.people))
-    if region.capacities is None:
-        command += write_csv("sites", ["name", "cost", "committed"], sites)
-    else:
-        sites = [(*site, capacity) for site, capacity in zip(sites, region.capacities, strict=True)]
-        command += write_csv("sites", ["name", "cost", "committed", "capacity"], sites)
-        command += ["--stock"]
-    if region.pallet is not None:
-        command += ["--pallet", str(region.pallet)]
-    command += write_csv("roads", ["from", "to", "minutes"], roads)
-    return command
-
-
-def write_csv(name, header, rows):
-    with open(f"{name}.csv", "w", encoding="utf-8", newline="") as file:
-        csv.writer(file).writerows([header, *rows])
-    return [f"--{name}", f"{name}.csv"]
-
-
-def decimal(hundredths):
-    return f"{hundredths // 100}.{hundredths % 100:02}"
 
 
 def amount(hundredths):
@@ -108,11 +47,12 @@ def check_report(region, times, report):
 
 def heading(region):
     people, villages = sum(region.people), len(region.villages)
+    limit = amount(region.limit).replace(",", "").rstrip("0").rstrip(".")
     return (
         f"{people:,} {'person' if people == 1 else 'people'}"
         f" in {villages:,} {'village' if villages == 1 else 'villages'},"
         f" a budget of {amount(region.budget)}"
-        f" and a limit of {decimal(region.limit).rstrip('0').rstrip('.')} minutes"
+        f" and a limit of {limit} minutes"
     )
 
 

@@ -10,8 +10,9 @@ import sys
 sys.dont_write_bytecode = True
 
 import model
-from model import draw_district
-from report_check import check_report, run_program
+from program import run_program
+from regions import draw_district
+from report_check import check_report
 
 DISTRICTS = 80
 

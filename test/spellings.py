@@ -9,7 +9,8 @@ import unicodedata
 sys.dont_write_bytecode = True
 
 import model
-from report_check import command_for, run_program
+from program import command_for, run_program
+from regions import draw_region
 
 SPACES = [chr(code) for code in range(0x10000) if unicodedata.category(chr(code)) == "Zs"]
 SPACES += ["\t", "\n"]
@@ -99,7 +100,7 @@ def check_capitals(rng, region):
 
 for seed in range(150):
     rng = random.Random(seed)
-    region = model.draw_region(rng)
+    region = draw_region(rng)
     try:
         check_respellings(rng, region)
         if region.roads:

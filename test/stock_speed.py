@@ -19,37 +19,23 @@ from itertools import product
 sys.dont_write_bytecode = True
 
 import model
-from report_check import check_report, run_timed
+from program import run_timed
+from regions import draw_dense, with_island
+from report_check import check_report
 
 AFFORDABLE = int(sys.argv[1]) if len(sys.argv) > 1 else 6
-
-
-def draw_region(rng, uncommitted, committed):
-    villages = [f"v{at}" for at in range(200)]
-    sites = [f"s{at}" for at in range(uncommitted + committed)]
-    return model.Region(
-        villages=villages,
-        people=[rng.randint(1, 2000) for _ in villages],
-        sites=sites,
-        costs=[100] * len(sites),
-        committed=list(range(committed)),
-        roads=[(*ends, rng.randint(2000, 5900)) for ends in product(villages[1:], sites)],
-        budget=100 * (committed + AFFORDABLE),
-        limit=None,
-        capacities=[None] * len(sites),
-    )
 
 
 def variants(region):
     """The drawn region's first village is on no road."""
     mainland = region._replace(villages=region.villages[1:], people=region.people[1:])
-    with_pier = model.with_island(mainland, sum(region.people), [None])
+    with_pier = with_island(mainland, sum(region.people), [None])
     return [mainland, region, with_pier._replace(committed=region.committed + [len(region.sites)])]
 
 
 def time_run(region, times):
     with tempfile.TemporaryDirectory(dir=".") as folder, contextlib.chdir(folder):
-        report, seconds = run_timed(region, most_seconds=10 if AFFORDABLE <= 6 else 600)
+        report, _, seconds = run_timed(region, most_seconds=10 if AFFORDABLE <= 6 else 600)
     check_report(region, times, report)
     return seconds
 
@@ -57,7 +43,8 @@ def time_run(region, times):
 os.environ["PROGRAM"] = os.path.abspath(os.environ["PROGRAM"])
 rng = random.Random(1)
 for uncommitted, committed in product((20, 40), (0, 10)):
-    plain = draw_region(rng, uncommitted, committed)
+    plain = draw_dense(rng, uncommitted, AFFORDABLE, committed, roadless=1)
+    plain = plain._replace(capacities=[None] * len(plain.sites))
     tables = [model.travel_times(region) for region in variants(plain)]
     share = sum(plain.people) // (committed + AFFORDABLE)
     runs = []
@@ -66,8 +53,8 @@ for uncommitted, committed in product((20, 40), (0, 10)):
     for limit, most in product((30, 60), (share, 2 * share, 20 * share)):
         drawn = [rng.randint(most // 4, most) for _ in plain.sites]
         for capacities in (drawn, [drawn[0]] * len(drawn)):
-            regions = variants(plain._replace(limit=100 * limit, capacities=capacities))
-            runs += zip(regions, tables)
+            region = plain._replace(limit=100 * limit, capacities=capacities)
+            runs += zip(variants(region), tables)
 
     with multiprocessing.get_context("fork").Pool(3) as pool:
         slowest = max(pool.starmap(time_run, runs))

@@ -10,15 +10,17 @@ import sys
 sys.dont_write_bytecode = True
 
 import model
-from report_check import check_report, run_program
+from program import run_program
+from regions import draw_district
+from report_check import check_report
 
 DISTRICTS = 40
 
 
-def draw_district(seed, draw_cost, percent):
+def draw_with_capacities(seed, draw_cost, percent):
     """Six average sites hold kits for that percentage of the people."""
     rng = random.Random(seed)
-    region = model.draw_district(rng, 20, draw_cost)
+    region = draw_district(rng, 20, draw_cost)
     average = sum(region.people) * percent // 600
     return region._replace(capacities=[rng.randint(0, 2 * average) for _ in region.sites])
 
@@ -54,7 +56,7 @@ for title, percent, most in [
     ("Unequal costs", 100, (7, 2.1, 54.0)),
     ("Unequal costs", 120, (4, 1.2, 35.3)),
 ]:
-    misses = [miss(draw_district(seed, COSTS[title], percent)) for seed in range(DISTRICTS)]
+    misses = [miss(draw_with_capacities(seed, COSTS[title], percent)) for seed in range(DISTRICTS)]
     worse = DISTRICTS - misses.count(0)
     average, worst = round(sum(misses) / DISTRICTS, 1), round(max(misses), 1)
     print(
