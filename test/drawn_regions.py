@@ -12,6 +12,7 @@ import model
 from program import run_program
 from regions import draw_region, with_capacities
 from report_check import check_report
+from seeds import check_each_seed
 
 COUNT = int(sys.argv[1]) if len(sys.argv) > 1 else 300
 
@@ -65,18 +66,15 @@ def check(region):
     return old != new
 
 
-changes = []  # for each region, whether each way of planning it changed the old plan
-for seed in range(COUNT):
-    rng = random.Random(seed)
+def draw_variants(rng):
+    """One region, with few sites and with many, and each of those with capacities too."""
     region = draw_region(rng)
-    regions = [region, with_21_uncommitted(region, cost=region.budget + 1)]
-    regions += [with_capacities(rng, plain) for plain in regions]
-    try:
-        changes.append([check(each) for each in regions])
-    except Exception:
-        print(f"seed {seed}: {regions}", file=sys.stderr)
-        raise
+    plain = [region, with_21_uncommitted(region, cost=region.budget + 1)]
+    return plain + [with_capacities(rng, each) for each in plain]
 
+
+# For each region, whether each of its variants changed the old plan.
+changes = check_each_seed(COUNT, draw_variants, lambda _, variants: list(map(check, variants)))
 assert min(map(sum, zip(*changes))) >= COUNT // 4, "too few regions gave the search anything to do"
 
 # The largest totals that are accepted still come out exact.

@@ -41,6 +41,12 @@ region = model.Region(
 )
 times = [[time_between(site, village) for village in places] for site in costs]
 
+
+def at_worst(region, depots):
+    reached = model.priorities(region, times, depots)
+    return reached.nothing.worst, reached.not_within.worst
+
+
 report, _ = run_program(region)
 old, new = check_report(region, times, report)
 assert model.rank(region, times, new).exposed < model.rank(region, times, old).exposed
@@ -49,8 +55,7 @@ assert model.rank(region, times, new).exposed < model.rank(region, times, old).e
 share = sum(people) * 400 // region.budget
 region = region._replace(capacities=[rng.randint(share, 2 * share) for _ in costs])
 old, new = check_report(region, times, run_program(region)[0])
-before, after = (model.priorities(region, times, depots) for depots in (old, new))
-assert (after[0], after[3]) < (before[0], before[3])  # Those are the two worst situations.
+assert at_worst(region, new) < at_worst(region, old)
 
 region = region._replace(pallet=500)
 assert check_report(region, times, run_program(region)[0]) == (old, new)

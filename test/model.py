@@ -17,6 +17,11 @@ Supply = namedtuple("Supply", "within beyond nothing handed_out")
 # The charity's priorities after supply, in order. Lower is better.
 Rank = namedtuple("Rank", "exposed out_of_reach no_primary primary_time no_backup backup_time cost")
 
+# With the stock planned, three priorities come first for the people with nothing, and then three for
+# those who aren't supplied within the limit.
+LackRank = namedtuple("LackRank", "worst usual extra")
+StockRank = namedtuple("StockRank", "nothing not_within after_supply")
+
 
 def travel_times(region):
     """Returns times[site][village], by trying every road until none shortens any trip."""
@@ -120,12 +125,12 @@ def priorities(region, times, depots):
         return rank(region, times, depots)
     within, _, nothing, _ = zip(*situations(region, times, depots).values())
     not_within = [sum(region.people) - count for count in within]
-    return *worst_usual_extra(nothing), *worst_usual_extra(not_within), *rank(region, times, depots)
+    return StockRank(lack_rank(nothing), lack_rank(not_within), rank(region, times, depots))
 
 
-def worst_usual_extra(counts):
+def lack_rank(counts):
     usual, *losses = counts
-    return max(counts), usual, sum(count - usual for count in losses)
+    return LackRank(max(counts), usual, sum(count - usual for count in losses))
 
 
 def covered(region, times, depots):

@@ -13,6 +13,7 @@ import model
 from program import run_program
 from regions import draw_region, with_capacities, with_pallet
 from report_check import check_report
+from seeds import check_each_seed
 
 COUNT = int(sys.argv[1]) if len(sys.argv) > 1 else 300
 
@@ -51,16 +52,11 @@ def check(region):
     return raised, stopped
 
 
-counts = []
-for seed in range(COUNT):
-    rng = random.Random(seed)
-    region = with_pallet(rng, with_capacities(rng, draw_region(rng)))
-    try:
-        counts.append(check(region))
-    except Exception:
-        print(f"seed {seed}: {region}", file=sys.stderr)
-        raise
+def draw_with_pallet(rng):
+    return with_pallet(rng, with_capacities(rng, draw_region(rng)))
 
+
+counts = check_each_seed(COUNT, draw_with_pallet, lambda _, region: check(region))
 assert min(map(sum, zip(*counts))) >= COUNT // 4, "too few stocks were raised, or stopped short"
 
 # The largest figures that are accepted still come out exact.

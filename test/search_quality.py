@@ -11,6 +11,7 @@ sys.dont_write_bytecode = True
 
 import model
 from program import run_program
+from quality import Summary, check_no_worse, sum_up
 from regions import draw_district
 from report_check import check_report
 
@@ -57,24 +58,17 @@ def misses(region):
 
 
 def measure(title, sites, draw_cost):
-    """Returns how often the new plan is the best, and its average and worst miss."""
+    """Prints the summary of each plan's misses, and returns the new plan's."""
     districts = [draw_district(random.Random(seed), sites, draw_cost) for seed in range(DISTRICTS)]
-    for plan, found in zip(["old", "new"], zip(*map(misses, districts))):
-        best = found.count(0)
-        average, worst = round(sum(found) / DISTRICTS, 1), round(max(found), 1)
-        print(
-            f"{title}, {sites} sites, {plan} plan: the best in {best} of {DISTRICTS},"
-            f" average miss {average}%, worst {worst}% (seed {found.index(max(found))})"
-        )
-    return best, average, worst
+    old, new = zip(*map(misses, districts))
+    sum_up(f"{title}, {sites} sites, old plan", old)
+    return sum_up(f"{title}, {sites} sites, new plan", new)
 
 
 # With 21 sites, the program no longer tries every plan.
-for title, draw_cost, (least_best, most_average, most_worst) in [
-    ("Equal costs", lambda rng: 4, (61, 0.7, 7.2)),
-    ("Unequal costs", lambda rng: rng.randint(2, 6), (42, 1.6, 17.2)),
+for title, draw_cost, most in [
+    ("Equal costs", lambda rng: 4, Summary(missed=19, average=0.7, worst=7.2)),
+    ("Unequal costs", lambda rng: rng.randint(2, 6), Summary(missed=38, average=1.6, worst=17.2)),
 ]:
-    assert measure(title, 20, draw_cost) == (DISTRICTS, 0, 0)
-
-    best, average, worst = measure(title, 21, draw_cost)
-    assert best >= least_best and average <= most_average and worst <= most_worst
+    assert measure(title, 20, draw_cost) == Summary(missed=0, average=0, worst=0)
+    check_no_worse(measure(title, 21, draw_cost), most)

@@ -11,6 +11,7 @@ sys.dont_write_bytecode = True
 import model
 from program import command_for, run_program
 from regions import draw_region
+from seeds import check_each_seed
 
 SPACES = [chr(code) for code in range(0x10000) if unicodedata.category(chr(code)) == "Zs"]
 SPACES += ["\t", "\n"]
@@ -98,14 +99,11 @@ def check_capitals(rng, region):
         assert outcome.stdout == run_program(region)[0]
 
 
-for seed in range(150):
-    rng = random.Random(seed)
-    region = draw_region(rng)
-    try:
-        check_respellings(rng, region)
-        if region.roads:
-            check_slip(rng, region)
-            check_capitals(rng, region)
-    except Exception:
-        print(f"seed {seed}: {region}", file=sys.stderr)
-        raise
+def check(rng, region):
+    check_respellings(rng, region)
+    if region.roads:
+        check_slip(rng, region)
+        check_capitals(rng, region)
+
+
+check_each_seed(150, draw_region, check)

@@ -11,6 +11,7 @@ sys.dont_write_bytecode = True
 
 import model
 from program import run_program
+from quality import Summary, check_no_worse, sum_up
 from regions import draw_district
 from report_check import check_report
 
@@ -43,24 +44,18 @@ def miss(region):
     """How many more of the people get nothing at worst with the 21st site, in percent."""
     best, found = priorities_reached(region), priorities_reached(with_dear_site(region))
     assert best <= found
-    return 100 * (found[0] - best[0]) / sum(region.people)
+    return 100 * (found.nothing.worst - best.nothing.worst) / sum(region.people)
 
 
 COSTS = {"Equal costs": lambda rng: 4, "Unequal costs": lambda rng: rng.randint(2, 6)}
 
 for title, percent, most in [
-    ("Equal costs", 60, (18, 2.1, 11.5)),
-    ("Equal costs", 100, (8, 2.9, 31.0)),
-    ("Equal costs", 120, (6, 1.4, 20.5)),
-    ("Unequal costs", 60, (21, 3.9, 39.1)),
-    ("Unequal costs", 100, (7, 2.1, 54.0)),
-    ("Unequal costs", 120, (4, 1.2, 35.3)),
+    ("Equal costs", 60, Summary(missed=18, average=2.1, worst=11.5)),
+    ("Equal costs", 100, Summary(missed=8, average=2.9, worst=31.0)),
+    ("Equal costs", 120, Summary(missed=6, average=1.4, worst=20.5)),
+    ("Unequal costs", 60, Summary(missed=21, average=3.9, worst=39.1)),
+    ("Unequal costs", 100, Summary(missed=7, average=2.1, worst=54.0)),
+    ("Unequal costs", 120, Summary(missed=4, average=1.2, worst=35.3)),
 ]:
     misses = [miss(draw_with_capacities(seed, COSTS[title], percent)) for seed in range(DISTRICTS)]
-    worse = DISTRICTS - misses.count(0)
-    average, worst = round(sum(misses) / DISTRICTS, 1), round(max(misses), 1)
-    print(
-        f"{title}, kits for {percent}%: worse in {worse} of {DISTRICTS},"
-        f" average miss {average}%, worst {worst}% (seed {misses.index(max(misses))})"
-    )
-    assert all(figure <= limit for figure, limit in zip((worse, average, worst), most))
+    check_no_worse(sum_up(f"{title}, kits for {percent}%", misses), most)
