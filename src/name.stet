@@ -1,6 +1,5 @@
 // The name of a place. The three lists are joined by these, so spacing, invisible marks and how an
-// accent is typed don't count. Any other difference does, even a curly apostrophe for a straight
-// one.
+// accent is typed don't count. Any other difference does, even a curly apostrophe.
 import unicode
 
 pub type Name = distinct Text where it != "" and it == tidy(it)

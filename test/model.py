@@ -17,8 +17,8 @@ Supply = namedtuple("Supply", "within beyond nothing handed_out")
 # The charity's priorities after supply, in order. Lower is better.
 Rank = namedtuple("Rank", "exposed out_of_reach no_primary primary_time no_backup backup_time cost")
 
-# With the stock planned, three priorities come first for the people with nothing, and then three for
-# those who aren't supplied within the limit.
+# With the stock planned, three priorities come first for the people with nothing, and then three
+# for those who aren't supplied within the limit.
 LackRank = namedtuple("LackRank", "worst usual extra")
 StockRank = namedtuple("StockRank", "nothing not_within after_supply")
 

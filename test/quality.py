@@ -1,7 +1,7 @@
 """Sums up how far a plan falls short of the best, over many drawn districts."""
 from collections import namedtuple
 
-# How many districts had a miss, and the average and worst of all, in percent of a district's people.
+# How many districts had a miss, and the average and worst of all, in percent of the people.
 Summary = namedtuple("Summary", "missed average worst")
 
 

@@ -57,8 +57,8 @@ def joined_row_warnings():
 
 
 def check_respellings(rng, region):
-    """Each mention of a name gets other spaces, invisible marks or ways of typing its accents. Nothing
-    may change, except that a row with a line break in a name gets its warning.
+    """Each mention of a name gets other spaces, invisible marks or ways of typing its accents.
+    Nothing may change, except that a row with a line break in a name gets its warning.
     """
     pasted = region._replace(
         villages=[respelled(rng, name) for name in region.villages],
