@@ -1,22 +1,54 @@
 # Siting Relief Depots
 
-Chooses depot sites that keep villages within reach when any one depot is lost.
+Before storm season, a relief charity can afford to stock only a few of its possible sites as depots.
+A storm may then destroy any one of them. This command chooses the sites so that as many people as
+possible still have a depot within reach, whichever one is lost.
 
-The old Python module, legacy/depot_siting.py, works out the travel times and its own plan, adding
-one site at a time. The command keeps those times, and improves on that plan: by trying every plan if
-at most 20 sites are uncommitted, and otherwise by exchanging open and closed sites. It prints both
-plans' sites, each village's primary and backup depot, and the population-weighted travel times.
-With `--stock`, it also goes by what each site can hold, and says how many kits to put in each depot.
-With `--pallet` too, it rounds those figures up to whole pallets.
+You give it lists of villages, sites and roads, a budget, and a limit on how long a trip may take. It
+prints a report that compares two plans.
+- **The old plan** is what the charity's old Python module, legacy/depot_siting.py, chooses. It starts
+  with the sites that the charity has already committed to, and keeps adding whichever site helps most.
+- **The new plan** is this command's choice. It uses the same travel times, and also allows for the loss
+  of a depot. It fits the budget and includes the committed sites, and every village that the old plan
+  had within the limit stays within it.
 
-## Running it
-Build it with `stet build`, which needs Python 3.11 or later and a C compiler. The program needs the
-folder main.foreign that's built beside it.
+Under either plan, a village's **primary** is its nearest open depot. Its **backup** is the next
+nearest, where its people would go if the primary were lost.
 
+The command can also work out how many relief kits to put in each depot, and how many pallets to order.
+
+## An example
+The folder example/ has three lists, which begin as follows. villages.csv says how many people live in
+each village.
+
+    name,population
+    Anse Rouge,1800
+    Belle Rive,950
+    Cap Vert,400
+
+sites.csv says what each site costs, and whether you've already committed to it. Its capacities are
+only needed for planning the stock.
+
+    name,cost,committed,capacity
+    Harbour,4000,yes,
+    Anse Rouge,3000,no,1500
+    Crossroads,3000,no,2500
+
+roads.csv says how many minutes each road takes, in either direction.
+
+    from,to,minutes
+    Harbour,Anse Rouge,15
+    Harbour,Belle Rive,20
+    Anse Rouge,Crossroads,25
+
+Run these commands from the top of the project. Building needs Python 3.11 or later and a C compiler,
+and the program needs the folder main.foreign that's built beside it.
+
+    stet build
     tmp/main --villages example/villages.csv --sites example/sites.csv --roads example/roads.csv \
       --budget 10000 --limit 40
 
-The report begins like this, and all of it is in example/report.txt.
+The report begins like this.
 
     4,700 people in 6 villages, a budget of 10,000.00 and a limit of 40 minutes
 
@@ -39,6 +71,17 @@ The report begins like this, and all of it is in example/report.txt.
     Crossroads  3,000.00  -          open
     Sugar Mill  2,500.00  open       open
 
+The new plan opens Crossroads in place of Anse Rouge. For the same money, 1,600 more people stay within
+40 minutes of a depot whichever one is lost, though the average trip to a primary is five minutes
+longer. The report goes on to give each village's primary and backup, and all of it is in
+example/report.txt.
+
+**If you list more than 20 uncommitted sites, the new plan may be far from the best,** because the
+command can't then try every plan. It warns you of that. Leave out any site that you can't afford. If
+you still get the warning, run it again with only the 20 likeliest uncommitted sites, and compare the
+reports. "Measured times and misses" shows how much is at stake.
+
+## Options, warnings and errors
 | Option | What it holds |
 |-|-|
 | `--villages` | CSV with the columns `name` and `population` |
@@ -97,37 +140,6 @@ so. The search then opens, closes or exchanges one site at a time. When none of 
 to replace one depot with two sites. For that it picks the most promising first site, and doesn't try
 every pair.
 
-test/search_quality.py tries every plan that keeps the rules, on 80 drawn districts of 60 villages,
-with money for about six sites. A miss is how many more of the district's people the best plan gives
-a backup within the limit.
-
-| Uncommitted sites | Costs | Plan | Districts with no miss | Average miss | Worst miss |
-|-|-|-|-:|-:|-:|
-| 20 | Equal | Old | 13 of 80 | 7.4% | 30.2% |
-| 20 | Equal | New | 80 of 80 | 0% | 0% |
-| 20 | From 2 to 6 | Old | 3 of 80 | 20.7% | 63.4% |
-| 20 | From 2 to 6 | New | 80 of 80 | 0% | 0% |
-| 21 | Equal | Old | 11 of 80 | 7.5% | 30.2% |
-| 21 | Equal | New | 61 of 80 | 0.7% | 7.2% |
-| 21 | From 2 to 6 | Old | 1 of 80 | 20.7% | 45.0% |
-| 21 | From 2 to 6 | New | 42 of 80 | 1.6% | 17.2% |
-
-To repeat these figures:
-
-    stet build && (cd tmp && PROGRAM=./main ../test/search_quality.py)
-
-With more than 20 they aren't a bound, and the miss can be 100%. Say that a hub reaches three
-villages and costs the whole budget, which would also pay for two small sites in each village.
-Exchanges keep the hub, and nobody has a backup, since no two small sites can replace it. If you get
-the warning, run it again with only the 20 likeliest uncommitted sites, and compare the reports.
-
-200 villages and 20 uncommitted sites take about 2 seconds if the budget would pay for them all, and
-less if it's tight. That time halves with each site fewer, and grows in step with the villages, to
-about 25 seconds for 2,500.
-
-Exchanges are quicker. 2,500 villages and 250 sites take about 3 seconds. 10,000 villages and 1,000
-sites take about two minutes and 650 MB, and more than half of that time is Python's.
-
 ## Planning the stock
 With `--stock`, the list of sites needs a column `capacity`: the most kits that the site can hold, one
 for each person. Write it as you would a population, or leave it blank for no limit. Zero is allowed.
@@ -161,21 +173,8 @@ by the longer order, but to replace one depot with two, the first of them is pic
 alone.
 
 **A 21st uncommitted site can leave many more people with nothing,** even if it's too dear to open,
-because every plan is then no longer tried. test/supply_quality.py adds such a site to 40 drawn
-districts of 60 villages and 20 sites, with money for about six. Capacities run from zero to twice the
-average. A miss is how many more people then get nothing at worst, as a share of the district.
-
-| Costs | Six average sites hold kits for | Districts with a miss | Average miss, of all 40 | Worst miss |
-|-|-:|-:|-:|-:|
-| Equal | 60% of the people | 18 of 40 | 2.1% | 11.5% |
-| Equal | 100% | 8 of 40 | 2.9% | 31.0% |
-| Equal | 120% | 6 of 40 | 1.4% | 20.5% |
-| From 2 to 6 | 60% | 21 of 40 | 3.9% | 39.1% |
-| From 2 to 6 | 100% | 7 of 40 | 2.1% | 54.0% |
-| From 2 to 6 | 120% | 4 of 40 | 1.2% | 35.3% |
-
-These aren't a bound either. So leave out any site that you can't afford, and if you still get the
-warning, compare the report with one for the 20 likeliest sites.
+because every plan is then no longer tried. So the advice about more than 20 sites matters most here:
+leave out those that you can't afford, and compare the report with one for the 20 likeliest.
 
 **The report** ends with three more tables. These are from example/report-with-stock.txt.
 
@@ -202,26 +201,6 @@ warning, compare the report with one for the 20 likeliest sites.
 Usual is what a depot hands out with no depot lost. **Stock is what to put in it:** the most that it
 hands out in any situation. When lost is the first-listed depot whose loss calls for that much, or "-"
 if Stock equals Usual. "Kits to stock" adds up a plan's stock. Kits cost nothing from the budget.
-
-**How long it takes.** These are the slowest times seen on drawn regions. Capacities and the limit can
-change them several times over, but an island makes little difference, with a site on it or without.
-For 200 villages they leave out Python's time, which grows with the number of roads.
-
-| Villages | Uncommitted sites | Committed sites | Money for | Time |
-|-:|-:|-:|-|-:|
-| 200 | 20 | up to 10 | 6 more | under 1 second |
-| 200 | 20 | up to 300 | 6 more | 5 seconds |
-| 200 | 20 | up to 10 | 10 more | 2 seconds |
-| 200 | 20 | up to 10 | all | 4 seconds |
-| 200 | 40 | up to 10 | 6, 10 or 20 more | under 1 second |
-| 2,500 | 20 | 0 | 6 | 2 seconds |
-| 2,500 | 20 | 0 | all | 30 seconds |
-| 2,500 | 248 | 2 | about 15 | 11 seconds |
-| 2,500 | 250 | 0 | 40 | 6 seconds with no capacities, and 30 if kits are short |
-| 4,900 | 488 | 2 | about 30 | 95 seconds with no capacities, and 14 minutes if they're tight, in 160 MB |
-
-test/island_speed.py times 2,500 villages with money for 40, with and without an island.
-`test/stock_speed.py 10` times 200 villages with money for ten. Run them as search_quality.py is above.
 
 ## Ordering by the pallet
 With `--stock --pallet 500`, each depot's stock is rounded up to whole pallets of 500 kits. Zero, or a
@@ -308,6 +287,8 @@ If one of these checks fails, no plan is printed.
 - No total overflows. Input that's too large for that is refused at the start.
 
 ## What's only tested
+No proof covers the things in this table.
+
 | What | How | Where |
 |-|-|-|
 | Reading the files, and refusing bad ones, and numbers such as 4.000 | Hand-made cases | src/reading.tests, src/survey.tests, src/command/input.tests |
@@ -320,8 +301,97 @@ If one of these checks fails, no plan is printed.
 | How close the new plan then comes to the best | The two tables of misses above | test/search_quality.py, test/supply_quality.py |
 | That 200 villages and 20 uncommitted sites take under 10 seconds without `--stock` | With money for half of the sites, and for all | test/largest_district.py |
 | That the three tables for `--stock` show the proved figures, and their "When lost" and "Kits to stock" | Every cell against the model, on the same regions with drawn capacities | test/drawn_regions.py, test/large_region.py |
-| Reading the size of a pallet, and refusing a bad one or one without `--stock` | Hand-made cases | src/pallet.tests, src/command/pallets.tests |
+| Reading the size of a pallet, and refusing a bad one or one without `--stock` | Hand-made cases, and short spellings against the reader of populations | src/number.tests, src/pallet.tests, src/command/pallets.tests |
 | That with `--pallet` the report shows the proved stocks and pallets and their totals, and that the rest of it doesn't change | Every cell against the model, and against the report without the option, on 300 drawn regions and with figures past 64 bits. Against the model on 2,500 villages | test/pallets.py, test/large_region.py |
 | That with `--stock`, 200 villages and 20 or 40 uncommitted sites take under 10 seconds | With money for six, and too few kits, about enough or plenty, with and without islands | test/stock_speed.py |
 | That with `--stock`, an island or a remote village at most doubles the time | On grids of 2,500 and 1,296 villages | test/island_speed.py |
 | That with `--stock`, money is never left for a site that would supply more people in any situation | On drawn regions with a large island | src/choice.tests |
+
+## Measured times and misses
+### Misses without `--stock`
+test/search_quality.py tries every plan that keeps the rules, on 80 drawn districts of 60 villages,
+with money for about six sites. A miss is how many more of the district's people the best plan gives
+a backup within the limit.
+
+| Uncommitted sites | Costs | Plan | Districts with no miss | Average miss | Worst miss |
+|-|-|-|-:|-:|-:|
+| 20 | Equal | Old | 13 of 80 | 7.4% | 30.2% |
+| 20 | Equal | New | 80 of 80 | 0% | 0% |
+| 20 | From 2 to 6 | Old | 3 of 80 | 20.7% | 63.4% |
+| 20 | From 2 to 6 | New | 80 of 80 | 0% | 0% |
+| 21 | Equal | Old | 11 of 80 | 7.5% | 30.2% |
+| 21 | Equal | New | 61 of 80 | 0.7% | 7.2% |
+| 21 | From 2 to 6 | Old | 1 of 80 | 20.7% | 45.0% |
+| 21 | From 2 to 6 | New | 42 of 80 | 1.6% | 17.2% |
+
+With more than 20, these figures aren't a bound, and the miss can be 100%. Say that a hub reaches
+three villages and costs the whole budget, which would also pay for two small sites in each village.
+Exchanges keep the hub, and nobody has a backup, since no two small sites can replace it.
+
+### Misses with `--stock`
+test/supply_quality.py adds a 21st site, which is too dear to open, to 40 drawn districts of 60
+villages and 20 sites, with money for about six. Capacities run from zero to twice the average. A miss
+is how many more people then get nothing at worst, as a share of the district. These figures aren't a
+bound either.
+
+| Costs | Six average sites hold kits for | Districts with a miss | Average miss, of all 40 | Worst miss |
+|-|-:|-:|-:|-:|
+| Equal | 60% of the people | 18 of 40 | 2.1% | 11.5% |
+| Equal | 100% | 8 of 40 | 2.9% | 31.0% |
+| Equal | 120% | 6 of 40 | 1.4% | 20.5% |
+| From 2 to 6 | 60% | 21 of 40 | 3.9% | 39.1% |
+| From 2 to 6 | 100% | 7 of 40 | 2.1% | 54.0% |
+| From 2 to 6 | 120% | 4 of 40 | 1.2% | 35.3% |
+
+### Times without `--stock`
+200 villages and 20 uncommitted sites take about 2 seconds if the budget would pay for them all, and
+less if it's tight. That time halves with each site fewer, and grows in step with the villages, to
+about 25 seconds for 2,500.
+
+Exchanges are quicker. 2,500 villages and 250 sites take about 3 seconds. 10,000 villages and 1,000
+sites take about two minutes and 650 MB, and more than half of that time is Python's.
+
+### Times with `--stock`
+These are the slowest times seen on drawn regions. Capacities and the limit can change them several
+times over, but an island makes little difference, with a site on it or without. For 200 villages they
+leave out Python's time, which grows with the number of roads.
+
+| Villages | Uncommitted sites | Committed sites | Money for | Time |
+|-:|-:|-:|-|-:|
+| 200 | 20 | up to 10 | 6 more | under 1 second |
+| 200 | 20 | up to 300 | 6 more | 5 seconds |
+| 200 | 20 | up to 10 | 10 more | 2 seconds |
+| 200 | 20 | up to 10 | all | 4 seconds |
+| 200 | 40 | up to 10 | 6, 10 or 20 more | under 1 second |
+| 2,500 | 20 | 0 | 6 | 2 seconds |
+| 2,500 | 20 | 0 | all | 30 seconds |
+| 2,500 | 248 | 2 | about 15 | 11 seconds |
+| 2,500 | 250 | 0 | 40 | 6 seconds with no capacities, and 30 if kits are short |
+| 4,900 | 488 | 2 | about 30 | 95 seconds with no capacities, and 14 minutes if they're tight, in 160 MB |
+
+### Repeating the measurements
+This prints the figures in the first table of misses.
+
+    stet build && (cd tmp && PROGRAM=./main ../test/search_quality.py)
+
+The other scripts run in the same way. test/supply_quality.py gives the second table,
+`test/stock_speed.py 10` times 200 villages with money for ten, and test/island_speed.py times 2,500
+villages with money for 40, with and without an island.
+
+## Changing the program
+A change has to pass `stet prove --thorough`, and then `stet test --thorough --scripts`. NOTES.md has the
+rules that it has to keep. src/main.stet runs the command, and these modules in src/ do its jobs.
+
+| Job | Modules |
+|-|-|
+| Reading and checking the input | reading, survey, checks, warning, name, number |
+| Getting the times and the old plan from Python | baseline, old_module |
+| Describing a region and a plan | region, delivery, island, plan, assignment |
+| Choosing the new plan | choice, search, score |
+| Judging plans by supply, as the top of screen.stet explains | screen, shortfall, unsupplied, headcount, supply, floor, missing_kits, blame |
+| Working out the stock, and writing the report | stock, pallet, report |
+| Stating the charity's rules for the proofs | priorities, ledger |
+
+A module's tests are beside it, and those in src/command/ run the whole command. The scripts in test/
+try the built program. The spec functions and the slow models, src/model.tests and test/model.py, are
+kept apart from the code that they check, so that one slip can't change both.
