@@ -134,6 +134,6 @@ pub proof fn stock_is_enough(plan: Plan, outlook: Outlook, lost: Size?, kits: [I
   full = full_depots(region, plan.depots, lost)
   ledger.nothing_is_lost(region, full, region.deliveries.size)
   supply = outlook.losses.first_where(loss => loss.depot == lost)?.supply else outlook.usual
-  prove supply.is_for(region, plan.depots, lost)
+  prove supply.is_for(region, plan.depots, lost)  // The stock allowed for this very situation.
   ledger.fewer_will_do(region, full, kits, region.deliveries.size)
 }

@@ -34,8 +34,6 @@ proof fn order_is_ignored(region: Region, one: [Size], other: [Size]) {
   claim region.people_exposed(one, region.villages.size)
     == region.people_exposed(other, region.villages.size)
 
-  prove is_permutation(one, other)
-
   priorities.exposed_is_total(region, one)
   ledger.lack_rank_ignores_order(region, one, other, :nothing)
   ledger.lack_rank_ignores_order(region, one, other, :not_within)  // Both lacks are in the rank.
