@@ -96,10 +96,10 @@ A site with a village's name is in that village. Any other name on a road is a j
 warnings, which point to names that may be misspelled: a village or a site that's on no road, and a
 junction that doesn't join two other places. Such a village or site is still planned for.
 
-Two names that differ only in capitals, such as "Anse" and "anse" or
-"Étang" and "étang", are refused, wherever they are in the three lists. **Any other misspelling that's
-repeated on roads to two places still becomes a junction,** with no warning of it, and the village or
-site loses those roads.
+Two names that differ only in capitals, such as "Anse" and "anse" or "Étang" and "étang", are refused,
+wherever they are in the three lists. **Any other misspelling that's repeated on roads to two places
+still becomes a junction,** with no warning of it, and the village or site loses those roads. Even a
+curly apostrophe in place of a straight one makes another name.
 
 **A row that spans lines gets a warning,** in any of the lists, and even if it's the header:
 
@@ -116,7 +116,7 @@ than two digits after its point is refused, even 4.000, while 4, 4.0 and 4.00 ar
 The exit code is 2 for bad input, 1 if the Python module fails, and 3 if the report can't be written.
 
 ## How it chooses
-This is the order without `--stock`, which puts six more priorities ahead of it.
+Plans are compared by an order of priorities. With `--stock`, six more come ahead of the ones here.
 
 The best plan has the most people within the limit whichever depot is lost. Ties go to the most
 people within the limit, the most with any road to a depot and the least population-weighted time to
