@@ -31,6 +31,8 @@ None.
 - Losing a depot closes no road.
 - "Kits to stock" and a rounded stock are exact even if they don't fit in 64 bits, and capacities may
   add up to any amount. The size of a pallet has to fit in 64 bits, as a population does.
+- A population, a capacity or a pallet may be written as 1e+05, but not as 1e5. One of more than 15
+  digits can't have a point or an exponent.
 - Spaces of any kind around a name are dropped, a run of them inside it is one space, an accent may be
   typed apart from its letter, and invisible marks for line breaks and direction are ignored. Accents,
   punctuation, joiners and different letters that look alike still tell two names apart.

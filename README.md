@@ -301,7 +301,7 @@ No proof covers the things in this table.
 | How close the new plan then comes to the best | The two tables of misses above | test/search_quality.py, test/supply_quality.py |
 | That 200 villages and 20 uncommitted sites take under 10 seconds without `--stock` | With money for half of the sites, and for all | test/largest_district.py |
 | That the three tables for `--stock` show the proved figures, and their "When lost" and "Kits to stock" | Every cell against the model, on the same regions with drawn capacities | test/drawn_regions.py, test/large_region.py |
-| Reading the size of a pallet, and refusing a bad one or one without `--stock` | Hand-made cases, and short spellings against the reader of populations | src/number.tests, src/pallet.tests, src/command/pallets.tests |
+| Reading the size of a pallet, and refusing a bad one or one without `--stock` | Hand-made cases, and many spellings against the reader of populations | src/number.tests, src/pallet.tests, src/command/pallets.tests |
 | That with `--pallet` the report shows the proved stocks and pallets and their totals, and that the rest of it doesn't change | Every cell against the model, and against the report without the option, on 300 drawn regions and with figures past 64 bits. Against the model on 2,500 villages | test/pallets.py, test/large_region.py |
 | That with `--stock`, 200 villages and 20 or 40 uncommitted sites take under 10 seconds | With money for six, and too few kits, about enough or plenty, with and without islands | test/stock_speed.py |
 | That with `--stock`, an island or a remote village at most doubles the time | On grids of 2,500 and 1,296 villages | test/island_speed.py |
